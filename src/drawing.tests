@@ -1,0 +1,35 @@
+import ./water { Bounce }
+
+const corner = Bounce { cell: Cell { column: 1, row: 0 }, radius: 1 }
+
+test "a picture has its labels on all four sides" {
+  lines = draw(Surface.of([corner])).lines().map(line => copy line)
+  expect lines.size == 18
+  expect lines[0] == "    a  b  c  d  e  f  g  h  i  j  k  l  m  n  o  p  q  r  s  t  u  v  w  x"
+  expect lines[1] == " 1  +  -  +  .  .  .  .  .  .  .  .  .  .  .  .  .  .  .  .  .  .  .  .  .  1"
+  expect lines[17] == lines[0]
+}
+
+test "the cells widen for heights of two digits" {
+  expect draw(Surface.of(List.filled(2, corner))).contains("\n 1 +2 -2 +2  .  .")
+  expect draw(Surface.of(List.filled(12, corner))).contains("\n 1 +12 -12 +12   .   .")
+}
+
+test "every height reads back from the drawing" (bounces: List<Bounce>) {
+  surface = Surface.of(bounces)
+  picture = draw(surface)
+  for row in 0..water.depth {
+    words = picture.lines()[row + 1].words().list()
+    for column in 0..water.width {
+      word = words[column + 1]
+      height = match word {
+        "." => some(0)
+        "+" => some(1)
+        "-" => some(-1)
+        else => word.to_int()
+      }
+
+      expect height == surface.at(Cell { column, row })
+    }
+  }
+}

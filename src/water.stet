@@ -1,0 +1,67 @@
+// The pond's cells, the ring that a bounce makes, and how rings add up.
+
+pub const width = 24  // With its labels, a picture this wide fits an 80-column terminal.
+pub const depth = 16
+pub const max_radius = 9
+
+pub type Column = Int where 0 <= it < width
+pub type Row = Int where 0 <= it < depth
+pub type Radius = Int where 1 <= it <= max_radius
+
+pub data Cell { column: Column, row: Row }
+
+// A place where a stone touched the water, and how far the crest of its ring has spread.
+pub data Bounce { cell: Cell, radius: Radius }
+
+pub fn Cell.squared_distance(self, other: Cell) -> Int {
+  across = other.column - @column
+  down = other.row - @row
+  across * across + down * down
+}
+
+// Whether the distance between two cells, rounded to the nearest whole number, is `distance`.
+spec fn is_about(from: Cell, to: Cell, distance: Int) -> Bool {
+  across_in_halves = 2 * (to.column - from.column)
+  down_in_halves = 2 * (to.row - from.row)
+  squared = across_in_halves * across_in_halves + down_in_halves * down_in_halves
+  low = max(2 * distance - 1, 0)
+  high = 2 * distance + 1
+  low * low <= squared < high * high
+}
+
+// A ring is a crest of 1 at its radius, with a trough of -1 just inside it.
+pub fn Bounce.height_at(self, cell: Cell) -> Int {
+  claim -1 <= result <= 1
+  claim (result == 1) == is_about(@cell, cell, @radius)
+  claim (result == -1) == is_about(@cell, cell, @radius - 1)
+
+  // A distance rounds to at most r just when its square is at most r(r + 1).
+  squared = @cell.squared_distance(cell)
+  if squared > @radius * (@radius + 1) { return 0 }
+  if squared > (@radius - 1) * @radius { return 1 }
+  if @radius == 1 or squared > (@radius - 2) * (@radius - 1) { -1 } else { 0 }
+}
+
+// The height of the water in every cell.
+pub type Surface { heights: List<Int> } where heights.size == width * depth
+
+fn cell_at(index: Int) -> Cell {
+  require 0 <= index < width * depth
+
+  Cell { column: index % width, row: index / width }
+}
+
+pub fn Surface.at(self, cell: Cell) -> Int { @heights[cell.row * width + cell.column] }
+
+pub fn Surface.of(bounces: [Bounce]) -> Surface {
+  claim every cell: Cell {
+    result.at(cell) == bounces.sum(bounce => bounce.height_at(cell))
+  }
+
+  Surface {
+    heights: List.filled_by(
+      width * depth,
+      i => bounces.sum(bounce => bounce.height_at(cell_at(i))),
+    ),
+  }
+}

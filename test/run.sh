@@ -1,0 +1,6 @@
+#!/bin/sh
+# Tests the built program, $PROGRAM. It runs in an empty folder.
+set -e
+
+"$PROGRAM" > out
+grep -qF -- '+  -  .  .  .  .  .  -  +' out
