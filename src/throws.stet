@@ -1,0 +1,126 @@
+// What makes a list of bounces a legal throw.
+import ./water { Bounce, Cell }
+
+// With fewer, there'd be no second hop to keep straight or to make shorter.
+pub const min_bounces = 3
+
+spec fn is_same_way(x: Int, y: Int, other_x: Int, other_y: Int) -> Bool {
+  x * other_y == y * other_x and x * other_x + y * other_y > 0
+}
+
+// Whether a stone that hopped from `a` to `b` can land next on `c`: onward along the same line, and
+// by a shorter hop.
+spec fn can_follow(a: Cell, b: Cell, c: Cell) -> Bool {
+  (x, y) = (b.column - a.column, b.row - a.row)
+  (next_x, next_y) = (c.column - b.column, c.row - b.row)
+  is_same_way(x, y, next_x, next_y) and next_x * next_x + next_y * next_y < x * x + y * y
+}
+
+pub spec fn is_legal(bounces: [Bounce]) -> Bool {
+  bounces.size >= 3
+    and (every i in 1..bounces.size { bounces[i].radius < bounces[i - 1].radius })
+    and every i in 2..bounces.size {
+      can_follow(bounces[i - 2].cell, bounces[i - 1].cell, bounces[i].cell)
+    }
+}
+
+// One stone's bounces, earliest first.
+pub type Throw { pub readonly bounces: List<Bounce> }
+  claim is_legal(@bounces)
+
+// Why some bounces aren't a throw. Each cell is where the stone went wrong.
+pub type Foul =
+  | too_few_bounces
+  | stands_still(Cell)
+  | turns(Cell)
+  | hop_not_shorter(Cell)
+  | ring_not_narrower(Cell)
+
+fn hop_foul(a: Cell, b: Cell, c: Cell) -> Foul? {
+  claim (result is none) == can_follow(a, b, c)
+
+  if a == b or b == c { return :stands_still(b) }
+  (x, y) = (b.column - a.column, b.row - a.row)
+  (next_x, next_y) = (c.column - b.column, c.row - b.row)
+  if x * next_y != y * next_x or x * next_x + y * next_y <= 0 { return :turns(b) }
+  if b.squared_distance(c) >= a.squared_distance(b) { return :hop_not_shorter(c) }
+  none
+}
+
+pub fn Throw.of(bounces: [Bounce]) -> Throw {
+  claim succeeds == is_legal(bounces)
+  claim if succeeds { result.bounces == bounces }
+
+  if bounces.size < min_bounces { fail Foul.too_few_bounces }
+  for i in 2..bounces.size {
+    if hop_foul(bounces[i - 2].cell, bounces[i - 1].cell, bounces[i].cell) is some(foul) {
+      fail foul
+    }
+  }
+
+  for i in 1..bounces.size {
+    if bounces[i].radius >= bounces[i - 1].radius { fail Foul.ring_not_narrower(bounces[i].cell) }
+  }
+
+  Throw { bounces }
+}
+
+pub fn all_bounces(throws: [Throw]) -> List<Bounce> { throws.flat_map(throw => throw.bounces) }
+
+// The rule only compares neighbors. A player relies on it for any two bounces of a stone.
+pub proof fn earlier_rings_are_wider(throw: Throw, earlier: Int, later: Int) {
+  require 0 <= earlier < later < throw.bounces.size
+
+  claim throw.bounces[earlier].radius > throw.bounces[later].radius
+
+  if earlier < later - 1 { earlier_rings_are_wider(throw, earlier, later - 1) }
+}
+
+// Whether the hop that ends at bounce `i` heads exactly the same way as the first hop.
+spec fn is_on_course(bounces: [Bounce], i: Int) -> Bool {
+  (first, second, from, to) =
+    (bounces[0].cell, bounces[1].cell, bounces[i - 1].cell, bounces[i].cell)
+  is_same_way(
+    second.column - first.column,
+    second.row - first.row,
+    to.column - from.column,
+    to.row - from.row,
+  )
+}
+
+// No stone curves or doubles back, however many hops it makes.
+pub proof fn stones_keep_their_course(throw: Throw, i: Int) {
+  require 1 <= i < throw.bounces.size
+
+  claim is_on_course(throw.bounces, i)
+
+  (first, second) = (throw.bounces[0].cell, throw.bounces[1].cell)
+  prove can_follow(first, second, throw.bounces[2].cell)
+  if i > 1 {
+    stones_keep_their_course(throw, i - 1)
+    (a, b, c) = (throw.bounces[i - 2].cell, throw.bounces[i - 1].cell, throw.bounces[i].cell)
+    prove can_follow(a, b, c)
+    same_way_chains(
+      second.column - first.column,
+      second.row - first.row,
+      b.column - a.column,
+      b.row - a.row,
+      c.column - b.column,
+      c.row - b.row,
+    )
+  }
+}
+
+proof fn same_way_chains(a_x: Int, a_y: Int, b_x: Int, b_y: Int, c_x: Int, c_y: Int) {
+  require is_same_way(a_x, a_y, b_x, b_y), is_same_way(b_x, b_y, c_x, c_y)
+
+  claim is_same_way(a_x, a_y, c_x, c_y)
+
+  // Scaled by b's squared length, a's cross and dot products with c follow from those with b.
+  scale = b_x * b_x + b_y * b_y
+  (cross_ab, dot_ab) = (a_x * b_y - a_y * b_x, a_x * b_x + a_y * b_y)
+  (cross_bc, dot_bc) = (b_x * c_y - b_y * c_x, b_x * c_x + b_y * c_y)
+  prove scale > 0
+  prove (a_x * c_y - a_y * c_x) * scale == cross_ab * dot_bc + dot_ab * cross_bc
+  prove (a_x * c_x + a_y * c_y) * scale == dot_ab * dot_bc - cross_ab * cross_bc
+}
