@@ -13,6 +13,11 @@ pub data Cell { column: Column, row: Row }
 // A place where a stone touched the water, and how far the crest of its ring has spread.
 pub data Bounce { cell: Cell, radius: Radius }
 
+// Returns none for a place that's off the pond.
+pub fn Cell.of(column: Int, row: Int) -> Cell? {
+  Cell { column: try Column.of(column), row: try Row.of(row) }
+}
+
 pub fn Cell.squared_distance(self, other: Cell) -> Int {
   across = other.column - @column
   down = other.row - @row
@@ -65,3 +70,17 @@ pub fn Surface.of(bounces: [Bounce]) -> Surface {
     ),
   }
 }
+
+pub fn Surface.is_flat(self) -> Bool {
+  claim result == every cell: Cell { @at(cell) == 0 }
+
+  for row in 0..depth {
+    for column in 0..width {
+      if @at(Cell { column, row }) != 0 { return false }
+    }
+  }
+
+  true
+}
+
+pub fn all_cells() -> List<Cell> { List.filled_by(width * depth, i => cell_at(i)) }

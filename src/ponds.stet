@@ -1,0 +1,93 @@
+// Makes the puzzles. A level and a number always give the same pond.
+import random { Rng }
+import ./throws { Throw }
+import ./water { Bounce, Cell, Radius, Surface }
+
+pub table Level | stones: Size | max_bounces: Size | max_radius: Radius | has_slants: Bool {
+  easy          | 2            | 3                 | 4                  | false
+  medium        | 3            | 4                 | 5                  | false
+  hard          | 4            | 4                 | 6                  | true
+}
+
+// A picture, and the throws that made it.
+pub type Pond { pub readonly hidden: List<Throw>, pub readonly picture: Surface }
+  claim every cell: Cell {
+    @picture.at(cell) == throws.all_bounces(@hidden).sum(bounce => bounce.height_at(cell))
+  }
+  claim any cell: Cell { @picture.at(cell) != 0 }
+
+// Returns none if the throws leave nothing to explain.
+pub fn Pond.of(hidden: [Throw]) -> Pond? {
+  picture = Surface.of(throws.all_bounces(hidden))
+  if picture.is_flat() { none } else { Pond { hidden, picture } }
+}
+
+const compass_steps = [(1, 0), (1, 1), (0, 1), (-1, 1), (-1, 0), (-1, -1), (0, -1), (1, -1)]
+const slanted_steps = [(2, 1), (1, 2), (-1, 2), (-2, 1), (-2, -1), (-1, -2), (1, -2), (2, -1)]
+const max_steps_in_a_hop = 7
+
+// Returns `count` different numbers from 1 to `high`, largest first.
+fn falling_numbers(edit rng: Rng, count: Size, high: Size) -> List<Int> {
+  rng.sample(List.filled_by(high, i => i + 1), count).sorted().reversed()
+}
+
+// Returns none if the stone would leave the pond.
+fn try_throw(edit rng: Rng, level: Level, step: (Int, Int)) -> Throw? {
+  count = rng.between(throws.min_bounces, level.max_bounces)
+  radii = falling_numbers(edit rng, count, level.max_radius)
+  hops = falling_numbers(edit rng, count - 1, max_steps_in_a_hop)
+  (column, row) = (rng.below(water.width), rng.below(water.depth))
+
+  var bounces = List<Bounce>()
+  for i, radius in radii {
+    steps = hops[..i].sum()
+    cell = try Cell.of(column + steps * step.0, row + steps * step.1)
+    bounces.push(Bounce { cell, radius })
+  }
+
+  Throw.of(bounces) catch _ {
+    panic("falling hops and radii along one line are a legal throw")
+  }
+}
+
+// The direction is chosen just once, or the ones that fit the pond most easily would crowd out the
+// rest.
+fn random_throw(edit rng: Rng, level: Level) -> Throw {
+  steps = if level.has_slants and rng.below(3) == 0 { slanted_steps } else { compass_steps }
+  step = steps[rng.below(steps.size)]
+  loop {
+    if try_throw(edit rng, level, step) is some(throw) { return throw }
+  }
+}
+
+// Whether enough of a ring shows to be read: at least half of a whole one, after the bank has cut
+// some off and other rings have canceled some more.
+fn Pond.shows(self, bounce: Bounce) -> Bool {
+  showing = water.all_cells().count(cell => bounce.height_at(cell) * @picture.at(cell) > 0)
+  whole_ring = 12 * bounce.radius - 3  // A crest and a trough have about this many cells.
+  2 * showing >= whole_ring
+}
+
+fn ripples_meet(one: Throw, other: Throw) -> Bool {
+  one.bounces.any(a => other.bounces.any(b => {
+    water.all_cells().any(cell => a.height_at(cell) != 0 and b.height_at(cell) != 0)
+  }))
+}
+
+// A good puzzle has no two bounces in one cell, no ring that's too faint to read, and no stone off
+// by itself.
+fn Pond.is_good_puzzle(self) -> Bool {
+  bounces = throws.all_bounces(@hidden)
+  Set.of(bounces.map(bounce => bounce.cell)).size == bounces.size
+    and bounces.all(bounce => @shows(bounce))
+    and @hidden.all(one => @hidden.any(other => other != one and ripples_meet(one, other)))
+}
+
+pub fn generate(level: Level, number: u32) -> Pond {
+  var rng = random.stream(number, Int(level))
+  loop {
+    var hidden = List<Throw>()
+    for _ in 0..level.stones { hidden.push(random_throw(edit rng, level)) }
+    if Pond.of(hidden) is some(pond) and pond.is_good_puzzle() { return pond }
+  }
+}
