@@ -84,3 +84,12 @@ pub fn Surface.is_flat(self) -> Bool {
 }
 
 pub fn all_cells() -> List<Cell> { List.filled_by(width * depth, i => cell_at(i)) }
+
+pub fn Surface.minus(self, other: Surface) -> Surface {
+  claim every cell: Cell { result.at(cell) == @at(cell) - other.at(cell) }
+
+  Surface { heights: List.filled_by(width * depth, i => @heights[i] - other.heights[i]) }
+}
+
+// How many cells aren't flat.
+pub fn Surface.rippled_cells(self) -> Size { @heights.count(height => height != 0) }

@@ -1,0 +1,53 @@
+import ./ponds { Level }
+import ./water { Column, Radius, Row }
+
+fn ring(column: Column, row: Row, radius: Radius) -> Bounce {
+  Bounce { cell: Cell { column, row }, radius }
+}
+
+fn game_hiding(paths: [List<Bounce>]) -> Game {
+  Game.new(Pond.of(paths.map(path => Throw.of(path))) else panic("the pond is flat"))
+}
+
+test "the hidden throws win in any order, and not before the last" (level: Level, number: u32) {
+  var game = Game.new(ponds.generate(level, number))
+  expect game.leftover() == game.pond.picture
+  for throw in game.pond.hidden.reversed() {
+    expect not game.is_won()
+    game.play(:throw(throw))
+  }
+
+  expect game.is_won() and game.leftover().rippled_cells() == 0
+}
+
+test "two throws may explain what one long one made" {
+  path = [(0, 6), (6, 5), (11, 4), (15, 3), (18, 2), (20, 1)].map(
+    ((column, radius)) => ring(column, 7, radius)
+  )
+  var game = game_hiding([path])
+  game.play(:throw(Throw.of(path[..3])))
+  game.play(:throw(Throw.of(path[3..])))
+  expect game.is_won()
+}
+
+test "throws may pair up the rings differently from the hidden ones" {
+  (a, b, c) = (ring(2, 7, 6), ring(9, 7, 4), ring(13, 7, 2))
+  (d, e, f) = (ring(1, 7, 5), ring(10, 7, 3), ring(12, 7, 1))
+  var game = game_hiding([[a, b, c], [d, e, f]])
+  game.play(:throw(Throw.of([a, e, c])))
+  game.play(:throw(Throw.of([d, b, f])))
+  expect game.is_won()
+}
+
+test "a throw that's made twice spoils the win until it's erased" {
+  path: List<Bounce> = [ring(2, 7, 3), ring(6, 7, 2), ring(8, 7, 1)]
+  var game = game_hiding([path])
+  game.play(:throw(Throw.of(path)))
+  game.play(:throw(Throw.of(path)))
+  expect not game.is_won()
+
+  number = each(0, 3, -1, Int.min_value())
+  expect game.play(:erase_throw(number)) fails :no_such_throw(_)
+  game.play(:erase_throw(1))
+  expect game.is_won()
+}
