@@ -1,9 +1,6 @@
 // Draws the water as lines of text.
-import ./water { Cell, Column, Surface }
-
-const letters = "abcdefghijklmnopqrstuvwx"
-
-pub fn column_name(column: Column) -> Str { letters[column..column + 1] }
+import ./notation { column_name }
+import ./water { Cell, Surface }
 
 // A lone sign stands for 1 or -1, which keeps the rings easy to see.
 fn height_text(height: Int) -> Text {
