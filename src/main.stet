@@ -1,7 +1,11 @@
 // Read the Ripples: work out where skipped stones bounced from a picture of their rings.
 import cli
+import io
 import ./drawing
+import ./games { Game }
+import ./messages
 import ./ponds { Level }
+import ./session { Reply }
 
 // Work out where skipped stones bounced from one frozen picture of their rings.
 data Options {
@@ -13,10 +17,26 @@ Options is cli.Cli { level as "--level", pond as "--pond NUMBER" }
 
 const random_ponds = 99_999  // A random pond's number is short enough to pass on to a friend.
 
+fn show(reply: Reply) {
+  if reply.picture is some(surface) { Console.print("\n{drawing.draw(surface)}\n") }
+  if not reply.text.is_empty() { Console.print(reply.text) }
+}
+
+// Plays until the game is over or the input ends.
+fn play(level: Level, number: u32) {
+  var game = Game.new(ponds.generate(level, number)), input = io.stdin()
+  Console.print(messages.opening(level, number, game.pond))
+  show(Reply { picture: game.pond.picture, text: messages.first_advice })
+  while input.read_line() is some(line) {
+    reply = session.respond(edit game, line.utf8_lossy())
+    show(reply)
+    if reply.outcome is :won | :left { return }
+  }
+}
+
 fn main() -> u8 {
   options = cli.read<Options>("ripples") catch e { return cli.report(e) }
   number = options.pond else u32(1 + Random.below(random_ponds))
-  Console.print("Read the Ripples: {options.level.name} pond {number}")
-  Console.print(drawing.draw(ponds.generate(options.level, number).picture))
+  play(options.level, number) catch e { return io.report(1, "ripples: {e}") }
   0
 }

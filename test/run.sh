@@ -2,10 +2,11 @@
 # Tests the built program, $PROGRAM. It runs in an empty folder.
 set -e
 
-# Ponds are found by trial, so make sure that the search ends for many numbers.
+# For many ponds, the throws that giving up shows have to win when they're typed back in.
 for level in easy medium hard; do
   for number in $(seq 0 50) 4294967295; do
-    "$PROGRAM" --level $level --pond "$number" < /dev/null > out
-    grep -qx "Read the Ripples: $level pond $number" out
+    echo giveup | "$PROGRAM" --level $level --pond "$number" > out
+    sed -n 's/^Throw [0-9]*:/throw/p' out | "$PROGRAM" --level $level --pond "$number" > replay
+    tail -n 1 replay | grep -q '^The pond is flat' || { echo "$level $number wasn't won"; exit 1; }
   done
 done

@@ -1,0 +1,94 @@
+// What the game says to the player.
+import printf
+import ./commands { Mistake, Verb }
+import ./games { Game, Refusal }
+import ./notation { Typo, bounce_names, cell_name }
+import ./ponds { Level, Pond }
+import ./throws { Foul, Throw }
+import ./water
+
+pub fn opening(level: Level, number: u32, pond: Pond) -> Text {
+  stones = pond.hidden.size
+  bounces = throws.all_bounces(pond.hidden).size
+  """
+    Read the Ripples: {level.name} pond {number}
+    {stones} stones bounced {bounces} times and sank. No ring's radius is above {level.max_radius}.
+    """
+}
+
+pub const first_advice = "Find the throws that made these ripples. Type help to learn how."
+
+const rules = """
+  Every bounce made a ring: a crest (+) at its radius, and a trough (-) just
+  inside. A + is 1, a - is -1 and a dot is 0. Where rings meet, they add up or
+  cancel. The bank cuts rings off, and reflects nothing.
+
+  A stone bounces at least {throws.min_bounces} times along a straight line. Each hop is shorter
+  than the last, and each ring is narrower than the last.
+
+  Write a bounce as its cell and its radius: c3:5 is column c, row 3, radius 5.
+  Your rings are taken away from the picture, and you win when your throws
+  leave the pond flat.
+  """
+
+pub fn help() -> Text {
+  var lines: List<Text> = [rules, ""]
+  for verb in Verb.all { lines.push("  {verb.usage.pad_end(22)}{verb.purpose}") }
+  lines.push("\nThe first letter is enough for any of them but help and giveup.")
+  lines.join("\n")
+}
+
+fn numbered(thrown: [Throw]) -> List<Text> {
+  List.filled_by(thrown.size, i => "Throw {i + 1}: {bounce_names(thrown[i].bounces)}")
+}
+
+// The lines that go under the leftover pond.
+pub fn status(game: Game) -> Text {
+  var lines = numbered(game.thrown)
+  lines.push(
+    if game.is_won() {
+      "The pond is flat. You've read the ripples!"
+    } else {
+      "Unexplained: {game.leftover().rippled_cells().with_noun("cell")}."
+    }
+  )
+  lines.join("\n")
+}
+
+pub fn solution(pond: Pond) -> Text {
+  "These throws made the picture.\n{numbered(pond.hidden).join("\n")}"
+}
+
+fn quoted(word: Str) -> Text { "\"{printf.replace_control_chars(word)}\"" }
+
+pub fn typo(problem: Typo) -> Text {
+  match problem {
+    :not_a_cell(word) => "{quoted(word)} isn't a cell. They run from a1 to x16."
+    :not_a_radius(word) => "{quoted(word)} isn't a radius. It can be 1 to {water.max_radius}."
+    :no_radius(cell) => "{cell_name(cell)} needs a radius, as in {cell_name(cell)}:3."
+  }
+}
+
+pub fn mistake(problem: Mistake) -> Text {
+  match problem {
+    :unknown_verb(word) => "{quoted(word)} isn't a command. Type help for the list."
+    :misused(verb) => "Write it like this: {verb.usage}"
+  }
+}
+
+pub fn foul(problem: Foul) -> Text {
+  match problem {
+    :too_few_bounces => "A throw needs at least {throws.min_bounces} bounces."
+    :stands_still(cell) => "A stone moves on, so it can't bounce twice at {cell_name(cell)}."
+    :turns(cell) => "A stone travels straight, but this one turns at {cell_name(cell)}."
+    :hop_not_shorter(cell) => "The hop to {cell_name(cell)} has to be shorter than the one before."
+    :ring_not_narrower(cell) =>
+      "The ring at {cell_name(cell)} has to be narrower than the one before."
+  }
+}
+
+pub fn refusal(problem: Refusal) -> Text {
+  match problem {
+    :no_such_throw(number) => "You have no throw {number}."
+  }
+}

@@ -1,0 +1,64 @@
+// Answers one line from the player. Nothing here reads or prints.
+import ./commands
+import ./games { Game, Move }
+import ./messages
+import ./notation
+import ./throws { Throw }
+import ./water { Bounce, Cell, Surface }
+
+pub type Outcome = continues | refused | won | left
+
+// The picture, if there is one, goes above the text.
+pub data Reply { picture: Surface? = none, text: Text = "", outcome: Outcome = :continues }
+
+const middle = Cell { column: water.width / 2 - 1, row: water.depth / 2 - 1 }
+
+fn look(game: Game) -> Reply {
+  Reply {
+    picture: game.leftover(),
+    text: messages.status(game),
+    outcome: if game.is_won() { :won } else { :continues },
+  }
+}
+
+fn play(edit game: Game, move: Move) -> Reply {
+  game.play(move)
+  look(game)
+}
+
+fn carry_out(edit game: Game, line: Str) -> Reply {
+  command = commands.parse(line) else return Reply {}
+  match command {
+    :throw(bounces) => play(edit game, :throw(Throw.of(bounces)))
+    :erase_throw(number) => play(edit game, :erase_throw(number))
+    :look => look(game)
+    :picture => Reply { picture: game.pond.picture, text: "The picture as it was at the start." }
+    :ring(radius) => {
+      bounce = Bounce { cell: middle, radius }
+      Reply {
+        picture: Surface.of([bounce]),
+        text: "The ring {notation.bounce_name(bounce)} alone.",
+      }
+    }
+    :help => Reply { text: messages.help() }
+    :give_up => Reply { text: messages.solution(game.pond), outcome: :left }
+    :quit => Reply { outcome: :left }
+  }
+}
+
+pub fn respond(edit game: Game, line: Str) -> Reply {
+  claim game.pond == (old game).pond
+  claim if result.outcome is :refused { game == old game }
+  claim if not (old game).is_won() { (result.outcome is :won) == game.is_won() }
+
+  carry_out(edit game, line) catch e {
+    text = match e {
+      notation.Typo(typo) => messages.typo(typo)
+      commands.Mistake(mistake) => messages.mistake(mistake)
+      throws.Foul(foul) => messages.foul(foul)
+      games.Refusal(refusal) => messages.refusal(refusal)
+    }
+
+    Reply { text, outcome: :refused }
+  }
+}

@@ -1,0 +1,57 @@
+import ./ponds { Pond }
+
+// A game that hides these throws, each written as a player would.
+fn game_hiding(lines: [Str]) -> Game {
+  hidden = lines.map(line => Throw.of(line.words().map(word => notation.parse_bounce(word))))
+  Game.new(Pond.of(hidden) else panic("the pond is flat"))
+}
+
+fn sample_game() -> Game { game_hiding(["p10:3 j10:2 h10:1", "u7:3 u13:2 u16:1"]) }
+
+test "each throw leaves less to explain, and the last one wins" {
+  var game = sample_game()
+  first = respond(edit game, "throw u7:3 u13:2 u16:1")
+  expect first.picture == game_hiding(["p10:3 j10:2 h10:1"]).pond.picture
+  expect first.text == "Throw 1: u7:3 u13:2 u16:1\nUnexplained: 47 cells."
+  expect first.outcome == :continues
+  expect respond(edit game, "throw p10:3 j10:2 h10:1").outcome == :won
+}
+
+test "a wrong throw adds ripples, and erasing it can win" {
+  var game = sample_game()
+  _ = respond(edit game, "throw a1:3 d1:2 e1:1")
+  _ = respond(edit game, "throw u7:3 u13:2 u16:1")
+  expect respond(edit game, "throw p10:3 j10:2 h10:1").outcome == :continues
+  expect respond(edit game, "picture").picture == game.pond.picture
+  expect respond(edit game, "erase 1").outcome == :won
+}
+
+test "a refusal says what was wrong" {
+  (line, text) = each(
+    ("throw a1:3 d1:2", "A throw needs at least 3 bounces."),
+    ("throw a1:3 d1:2 e2:1", "A stone travels straight, but this one turns at d1."),
+    ("throw a1:3 d1:2 d1:1", "A stone moves on, so it can't bounce twice at d1."),
+    ("throw a1:3 d1:2 g1:1", "The hop to g1 has to be shorter than the one before."),
+    ("throw a1:3 d1:3 e1:1", "The ring at d1 has to be narrower than the one before."),
+    ("throw a1:3 d17:2 e1:1", "\"d17\" isn't a cell. They run from a1 to x16."),
+    ("throw a1:3 d1 e1:1", "d1 needs a radius, as in d1:3."),
+    ("ring 10", "\"10\" isn't a radius. It can be 1 to 9."),
+    ("ring", "Write it like this: ring 4"),
+    ("erase 1", "You have no throw 1."),
+    ("\u{1b}[2j", "\"\u{fffd}[2j\" isn't a command. Type help for the list."),
+  )
+
+  var game = sample_game()
+  expect respond(edit game, line) == Reply { text, outcome: :refused }
+}
+
+test "no line crashes the game" (verb: commands.Verb, rest: Text) {
+  var game = sample_game()
+  expect respond(edit game, "{verb.name} {rest}").outcome != :won
+  expect respond(edit game, rest).outcome != :won
+}
+
+test "the help fits an 80-column terminal" {
+  var game = sample_game()
+  expect respond(edit game, "help").text.lines().all(line => line.size < 80)
+}
