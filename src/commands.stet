@@ -1,20 +1,23 @@
 // Reads the lines that the player types.
-import ./notation
-import ./water { Bounce, Radius }
+import ./notation { Landing }
+import ./water { Bounce, Cell, Radius }
 
-pub table Verb | short: Str | usage: Str             | purpose: Str {
-  throw        | "t"        | "throw c3:5 h3:3 k3:2" | "propose a throw: its bounces, earliest first"
-  erase        | "e"        | "erase 2"              | "take back your second throw"
-  look         | "l"        | "look"                 | "show the ripples that are still unexplained"
-  picture      | "p"        | "picture"              | "show the picture as it was at the start"
-  ring         | "r"        | "ring 4"               | "show what one ring of radius 4 looks like"
-  help         | "?"        | "help"                 | "show the rules and this list"
-  giveup       | ""         | "giveup"               | "see the hidden throws, and end the game"
-  quit         | "q"        | "quit"                 | "end the game"
+pub table Verb | short: Str | usage: Str           | purpose: Str {
+  mark         | "m"        | "mark c3:5"          | "pencil in a ring, to see what it explains"
+  throw        | "t"        | "throw c3 h3:3 k3:2" | "propose a throw (a marked cell needs no radius)"
+  erase        | "e"        | "erase c3"           | "take back a mark, or a throw by its number"
+  look         | "l"        | "look"               | "show the ripples that are still unexplained"
+  picture      | "p"        | "picture"            | "show the picture as it was at the start"
+  ring         | "r"        | "ring 4"             | "show what one ring of radius 4 looks like"
+  help         | "?"        | "help"               | "show the rules and this list"
+  giveup       | ""         | "giveup"             | "see the hidden throws, and end the game"
+  quit         | "q"        | "quit"               | "end the game"
 }
 
 pub type Command =
-  | throw(List<Bounce>)
+  | mark(List<Bounce>)
+  | throw(List<Landing>)
+  | erase_mark(Cell)
   | erase_throw(Int)
   | look
   | picture
@@ -36,8 +39,10 @@ pub fn parse(line: Str) -> Command? {
   words = lowered.words().list()
   verb = parse_verb(try words.first())
   match (verb, words[1..]) {
-    (:throw, [_, ..]) => :throw(words[1..].map(word => notation.parse_bounce(word)))
-    (:erase, [word]) => :erase_throw(notation.parse_number(word) else fail Mistake.misused(verb))
+    (:mark, [_, ..]) => :mark(words[1..].map(word => notation.parse_bounce(word)))
+    (:throw, [_, ..]) => :throw(words[1..].map(word => notation.parse_landing(word)))
+    (:erase, [word]) if notation.parse_number(word) is some(number) => :erase_throw(number)
+    (:erase, [word]) => :erase_mark(notation.parse_cell(word))
     (:look, []) => :look
     (:picture, []) => :picture
     (:ring, [word]) => :ring(notation.parse_radius(word))

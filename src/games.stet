@@ -3,46 +3,77 @@ import ./ponds { Pond }
 import ./throws { Throw }
 import ./water { Bounce, Cell, Surface }
 
-pub type Game { pub readonly pond: Pond, pub readonly thrown: List<Throw> }
+pub type Game {
+  pub readonly pond: Pond,
+  pub readonly thrown: List<Throw>,
+  // Single rings that the player is trying out, one to a cell. They don't count toward a win.
+  pub readonly marks: List<Bounce>,
+}
 
 pub type Move =
   | throw(Throw)
+  | mark(List<Bounce>)
   | erase_throw(number: Int)  // Throws are numbered from 1.
+  | erase_mark(Cell)
 
-pub type Refusal = no_such_throw(Int)
+pub type Refusal = no_such_throw(Int) | no_such_mark(Cell)
 
 spec fn height(bounces: [Bounce], cell: Cell) -> Int {
   bounces.sum(bounce => bounce.height_at(cell))
 }
 
 pub fn Game.new(pond: Pond) -> Game {
-  claim result.pond == pond and result.thrown.is_empty()
+  claim result.pond == pond and result.thrown.is_empty() and result.marks.is_empty()
 
-  Game { pond, thrown: [] }
+  Game { pond, thrown: [], marks: [] }
 }
+
+pub fn Game.mark_at(self, cell: Cell) -> Bounce? { @marks.first_where(mark => mark.cell == cell) }
 
 pub fn Game.play(edit self, move: Move) {
   claim @pond == old @pond
   claim if fails { self == old self }
   claim if move is :throw(throw) { succeeds and @thrown == old @thrown + [throw] }
+  claim if move is :mark(_) | :erase_mark(_) { @thrown == old @thrown }
+  claim if succeeds and @is_won() { @marks.is_empty() }
 
   match move {
-    :throw(throw) => @thrown.push(throw)
+    :throw(throw) => {
+      @marks.retain(mark => not throw.bounces.any(bounce => bounce.cell == mark.cell))
+      @thrown.push(throw)
+    }
+    :mark(bounces) => for bounce in bounces {
+      @marks.retain(mark => mark.cell != bounce.cell)
+      @marks.push(bounce)
+    }
     :erase_throw(number) => {
       if not (1 <= number <= @thrown.size) { fail Refusal.no_such_throw(number) }
       _ = @thrown.remove(number - 1)
     }
+    :erase_mark(cell) => {
+      if @mark_at(cell) is none { fail Refusal.no_such_mark(cell) }
+      @marks.retain(mark => mark.cell != cell)
+    }
   }
+
+  // A forgotten mark mustn't ripple the pond that the throws have just made flat.
+  if @is_won() { @marks.clear() }
 }
 
-// The ripples that are still unexplained.
+fn Game.left_by_throws(self) -> Surface {
+  @pond.picture.minus(Surface.of(throws.all_bounces(@thrown)))
+}
+
+// The ripples that neither the throws nor the marks explain.
 pub fn Game.leftover(self) -> Surface {
   claim every cell: Cell {
     result.at(cell)
-      == height(throws.all_bounces(@pond.hidden), cell) - height(throws.all_bounces(@thrown), cell)
+      == height(throws.all_bounces(@pond.hidden), cell)
+        - height(throws.all_bounces(@thrown), cell)
+        - height(@marks, cell)
   }
 
-  @pond.picture.minus(Surface.of(throws.all_bounces(@thrown)))
+  @left_by_throws().minus(Surface.of(@marks))
 }
 
 pub fn Game.is_won(self) -> Bool {
@@ -50,7 +81,7 @@ pub fn Game.is_won(self) -> Bool {
     height(throws.all_bounces(@thrown), cell) == @pond.picture.at(cell)
   }
 
-  @leftover().is_flat()
+  @left_by_throws().is_flat()
 }
 
 pub proof fn every_pond_can_be_won(game: Game) {

@@ -27,8 +27,9 @@ const rules = """
   than the last, and each ring is narrower than the last.
 
   Write a bounce as its cell and its radius: c3:5 is column c, row 3, radius 5.
-  Your rings are taken away from the picture, and you win when your throws
-  leave the pond flat.
+  Your rings are taken away from the picture. Mark them one at a time, from the
+  outside in, and then join them into throws, earliest bounce first. You win
+  when your throws alone leave the pond flat.
   """
 
 pub fn help() -> Text {
@@ -42,16 +43,23 @@ fn numbered(thrown: [Throw]) -> List<Text> {
   List.filled_by(thrown.size, i => "Throw {i + 1}: {bounce_names(thrown[i].bounces)}")
 }
 
+fn progress(game: Game) -> Text {
+  if game.is_won() { return "The pond is flat. You've read the ripples!" }
+  match game.leftover().rippled_cells() {
+    0 => "Every ripple is explained. To finish, join your marks into throws."
+    cells => "Unexplained: {cells.with_noun("cell")}."
+  }
+}
+
 // The lines that go under the leftover pond.
 pub fn status(game: Game) -> Text {
   var lines = numbered(game.thrown)
-  lines.push(
-    if game.is_won() {
-      "The pond is flat. You've read the ripples!"
-    } else {
-      "Unexplained: {game.leftover().rippled_cells().with_noun("cell")}."
-    }
-  )
+  if not game.marks.is_empty() {
+    // Widest first is the order in which a throw lists them.
+    lines.push("Marks: {bounce_names(game.marks.sorted_by(mark => -mark.radius))}")
+  }
+
+  lines.push(progress(game))
   lines.join("\n")
 }
 
@@ -90,5 +98,7 @@ pub fn foul(problem: Foul) -> Text {
 pub fn refusal(problem: Refusal) -> Text {
   match problem {
     :no_such_throw(number) => "You have no throw {number}."
+    :no_such_mark(cell) =>
+      "You have no mark at {cell_name(cell)}. To erase a throw, give its number."
   }
 }

@@ -32,8 +32,16 @@ pub fn parse_radius(word: Str) -> Radius {
   Radius.of(number) else fail Typo.not_a_radius(word)
 }
 
-pub fn parse_bounce(word: Str) -> Bounce {
+// A bounce whose radius may have been left out.
+pub data Landing { cell: Cell, radius: Radius? }
+
+pub fn parse_landing(word: Str) -> Landing {
   (place, size) = word.cut(':')
   cell = parse_cell(place)
-  Bounce { cell, radius: parse_radius(size else fail Typo.no_radius(cell)) }
+  Landing { cell, radius: if size is some(digits) { parse_radius(digits) } else { none } }
+}
+
+pub fn parse_bounce(word: Str) -> Bounce {
+  Landing { cell, radius } = parse_landing(word)
+  Bounce { cell, radius: radius else fail Typo.no_radius(cell) }
 }

@@ -2,7 +2,7 @@
 import ./commands
 import ./games { Game, Move }
 import ./messages
-import ./notation
+import ./notation { Landing }
 import ./throws { Throw }
 import ./water { Bounce, Cell, Surface }
 
@@ -26,10 +26,21 @@ fn play(edit game: Game, move: Move) -> Reply {
   look(game)
 }
 
+// A radius that's left out comes from the mark on that cell.
+fn with_radius(game: Game, landing: Landing) -> Bounce {
+  if landing.radius is some(radius) { return Bounce { cell: landing.cell, radius } }
+  game.mark_at(landing.cell) else fail notation.Typo.no_radius(landing.cell)
+}
+
 fn carry_out(edit game: Game, line: Str) -> Reply {
   command = commands.parse(line) else return Reply {}
   match command {
-    :throw(bounces) => play(edit game, :throw(Throw.of(bounces)))
+    :mark(bounces) => play(edit game, :mark(bounces))
+    :throw(landings) => {
+      throw = Throw.of(landings.map(landing => with_radius(game, landing)))
+      play(edit game, :throw(throw))
+    }
+    :erase_mark(cell) => play(edit game, :erase_mark(cell))
     :erase_throw(number) => play(edit game, :erase_throw(number))
     :look => look(game)
     :picture => Reply { picture: game.pond.picture, text: "The picture as it was at the start." }

@@ -26,6 +26,36 @@ test "a wrong throw adds ripples, and erasing it can win" {
   expect respond(edit game, "erase 1").outcome == :won
 }
 
+test "marks explain ripples, but only throws win" {
+  var game = sample_game()
+  marked = respond(edit game, "mark h10:1 j10:2 p10:3 u7:3 u13:2 u16:1")
+  expect marked.picture == Surface.of([]) and marked.outcome == :continues
+  expect marked.text
+    == "Marks: p10:3 u7:3 j10:2 u13:2 h10:1 u16:1\n"
+      + "Every ripple is explained. To finish, join your marks into throws."
+
+  joined = respond(edit game, "throw p10 j10 h10")
+  expect joined.picture == Surface.of([]) and joined.outcome == :continues
+  expect joined.text.starts_with("Throw 1: p10:3 j10:2 h10:1\nMarks: u7:3 u13:2 u16:1\n")
+  expect respond(edit game, "throw u7 u13 u16").outcome == :won
+}
+
+test "a mark gives way to a new mark or a throw on its cell" {
+  var game = sample_game()
+  _ = respond(edit game, "mark u7:5 a1:1")
+  expect respond(edit game, "mark u7:4").text.starts_with("Marks: u7:4 a1:1\n")
+  expect respond(edit game, "throw u7:3 u13:2 u16:1").text.contains("\nMarks: a1:1\n")
+  expect respond(edit game, "erase a1").text == "Throw 1: u7:3 u13:2 u16:1\nUnexplained: 47 cells."
+}
+
+test "a forgotten mark doesn't spoil the win" {
+  var game = sample_game()
+  _ = respond(edit game, "mark a1:4")
+  _ = respond(edit game, "throw u7:3 u13:2 u16:1")
+  last = respond(edit game, "throw p10:3 j10:2 h10:1")
+  expect last.outcome == :won and last.picture == Surface.of([])
+}
+
 test "a refusal says what was wrong" {
   (line, text) = each(
     ("throw a1:3 d1:2", "A throw needs at least 3 bounces."),
@@ -37,6 +67,8 @@ test "a refusal says what was wrong" {
     ("throw a1:3 d1 e1:1", "d1 needs a radius, as in d1:3."),
     ("ring 10", "\"10\" isn't a radius. It can be 1 to 9."),
     ("ring", "Write it like this: ring 4"),
+    ("mark a1:3 d1", "d1 needs a radius, as in d1:3."),
+    ("erase c3", "You have no mark at c3. To erase a throw, give its number."),
     ("erase 1", "You have no throw 1."),
     ("\u{1b}[2j", "\"\u{fffd}[2j\" isn't a command. Type help for the list."),
   )
