@@ -6,6 +6,7 @@ pub table Verb | short: Str | usage: Str           | purpose: Str {
   mark         | "m"        | "mark c3:5"          | "pencil in a ring, to see what it explains"
   throw        | "t"        | "throw c3 h3:3 k3:2" | "propose a throw (a marked cell needs no radius)"
   erase        | "e"        | "erase c3"           | "take back a mark, or a throw by its number"
+  hint         | "h"        | "hint"               | "mark one bounce that you haven't found"
   look         | "l"        | "look"               | "show the ripples that are still unexplained"
   picture      | "p"        | "picture"            | "show the picture as it was at the start"
   ring         | "r"        | "ring 4"             | "show what one ring of radius 4 looks like"
@@ -19,6 +20,7 @@ pub type Command =
   | throw(List<Landing>)
   | erase_mark(Cell)
   | erase_throw(Int)
+  | hint
   | look
   | picture
   | ring(Radius)
@@ -43,6 +45,7 @@ pub fn parse(line: Str) -> Command? {
     (:throw, [_, ..]) => :throw(words[1..].map(word => notation.parse_landing(word)))
     (:erase, [word]) if notation.parse_number(word) is some(number) => :erase_throw(number)
     (:erase, [word]) => :erase_mark(notation.parse_cell(word))
+    (:hint, []) => :hint
     (:look, []) => :look
     (:picture, []) => :picture
     (:ring, [word]) => :ring(notation.parse_radius(word))

@@ -8,7 +8,13 @@ pub type Game {
   pub readonly thrown: List<Throw>,
   // Single rings that the player is trying out, one to a cell. They don't count toward a win.
   pub readonly marks: List<Bounce>,
+  // Every cell that has ever had a ring of the player's on it. Hints keep away from these.
+  pub readonly tried: Set<Cell>,
 }
+  claim every mark in @marks { @tried.has(mark.cell) }
+  claim every throw in @thrown {
+    every bounce in throw.bounces { @tried.has(bounce.cell) }
+  }
 
 pub type Move =
   | throw(Throw)
@@ -24,8 +30,9 @@ spec fn height(bounces: [Bounce], cell: Cell) -> Int {
 
 pub fn Game.new(pond: Pond) -> Game {
   claim result.pond == pond and result.thrown.is_empty() and result.marks.is_empty()
+  claim result.tried.is_empty()
 
-  Game { pond, thrown: [], marks: [] }
+  Game { pond, thrown: [], marks: [], tried: Set() }
 }
 
 pub fn Game.mark_at(self, cell: Cell) -> Bounce? { @marks.first_where(mark => mark.cell == cell) }
@@ -35,15 +42,22 @@ pub fn Game.play(edit self, move: Move) {
   claim if fails { self == old self }
   claim if move is :throw(throw) { succeeds and @thrown == old @thrown + [throw] }
   claim if move is :mark(_) | :erase_mark(_) { @thrown == old @thrown }
+  claim every cell in old @tried { @tried.has(cell) }
+  claim if move is :mark(bounces) {
+    every bounce in bounces { @tried.has(bounce.cell) }
+  }
+
   claim if succeeds and @is_won() { @marks.is_empty() }
 
   match move {
     :throw(throw) => {
       @marks.retain(mark => not throw.bounces.any(bounce => bounce.cell == mark.cell))
+      for bounce in throw.bounces { _ = @tried.add(bounce.cell) }
       @thrown.push(throw)
     }
     :mark(bounces) => for bounce in bounces {
       @marks.retain(mark => mark.cell != bounce.cell)
+      _ = @tried.add(bounce.cell)
       @marks.push(bounce)
     }
     :erase_throw(number) => {

@@ -2,7 +2,8 @@
 import printf
 import ./commands { Mistake, Verb }
 import ./games { Game, Refusal }
-import ./notation { Typo, bounce_names, cell_name }
+import ./hints { Hint }
+import ./notation { Typo, bounce_name, bounce_names, cell_name }
 import ./ponds { Level, Pond }
 import ./throws { Foul, Throw }
 import ./water
@@ -61,6 +62,19 @@ pub fn status(game: Game) -> Text {
 
   lines.push(progress(game))
   lines.join("\n")
+}
+
+pub fn hint(given: Hint) -> Text {
+  advice = match given {
+    :bounce(bounce) => "a stone bounced at {bounce_name(bounce)}. It's marked for you."
+    :stray(ring) => "no stone bounced under your ring {bounce_name(ring)}."
+    :too_wide(ring) => "your ring {bounce_name(ring)} is too wide."
+    :too_narrow(ring) => "your ring {bounce_name(ring)} is too narrow."
+    :taken_back => "look again at the cells where you erased a ring."
+    :all_found => "you've found every bounce. Each belongs in exactly one throw."
+  }
+
+  "Hint: {advice}"
 }
 
 pub fn solution(pond: Pond) -> Text {

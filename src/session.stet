@@ -1,6 +1,7 @@
 // Answers one line from the player. Nothing here reads or prints.
 import ./commands
 import ./games { Game, Move }
+import ./hints
 import ./messages
 import ./notation { Landing }
 import ./throws { Throw }
@@ -26,6 +27,14 @@ fn play(edit game: Game, move: Move) -> Reply {
   look(game)
 }
 
+// A bounce that's revealed is marked too, so it counts as found and is never revealed again.
+fn give_hint(edit game: Game) -> Reply {
+  hint = hints.choose(game)
+  :bounce(bounce) = hint else return Reply { text: messages.hint(hint) }
+  reply = play(edit game, :mark([bounce]))
+  Reply { ..reply, text: "{messages.hint(hint)}\n{reply.text}" }
+}
+
 // A radius that's left out comes from the mark on that cell.
 fn with_radius(game: Game, landing: Landing) -> Bounce {
   if landing.radius is some(radius) { return Bounce { cell: landing.cell, radius } }
@@ -42,6 +51,7 @@ fn carry_out(edit game: Game, line: Str) -> Reply {
     }
     :erase_mark(cell) => play(edit game, :erase_mark(cell))
     :erase_throw(number) => play(edit game, :erase_throw(number))
+    :hint => give_hint(edit game)
     :look => look(game)
     :picture => Reply { picture: game.pond.picture, text: "The picture as it was at the start." }
     :ring(radius) => {
@@ -59,6 +69,7 @@ fn carry_out(edit game: Game, line: Str) -> Reply {
 
 pub fn respond(edit game: Game, line: Str) -> Reply {
   claim game.pond == (old game).pond
+  claim every cell in (old game).tried { game.tried.has(cell) }
   claim if result.outcome is :refused { game == old game }
   claim if not (old game).is_won() { (result.outcome is :won) == game.is_won() }
 

@@ -56,6 +56,83 @@ test "a forgotten mark doesn't spoil the win" {
   expect last.outcome == :won and last.picture == Surface.of([])
 }
 
+test "hints mark the bounces one at a time, widest first, and then run out" {
+  var game = sample_game()
+  for name in ["p10:3", "u7:3", "j10:2", "u13:2", "h10:1", "u16:1"] {
+    expect respond(edit game, "hint").text.starts_with("Hint: a stone bounced at {name}.")
+  }
+
+  expect game.leftover().is_flat()
+  expect respond(edit game, "hint")
+    == Reply { text: "Hint: you've found every bounce. Each belongs in exactly one throw." }
+}
+
+test "a hint skips a bounce that was found in any way" {
+  lines = each(
+    "mark p10:3",
+    "mark p10:5",
+    "mark p10:3;erase p10",
+    "throw p10:3 p14:2 p15:1",
+    "throw p10:3 p14:2 p15:1;erase 1",
+    "hint;erase p10",
+  )
+
+  var game = sample_game()
+  for line in lines.split(';') { expect respond(edit game, line).outcome == :continues }
+  expect respond(edit game, "hint").text.starts_with("Hint: a stone bounced at u7:3.")
+}
+
+test "with nothing left to reveal, a hint points at the player's mistake" {
+  (line, text) = each(
+    ("mark a1:2", "Hint: no stone bounced under your ring a1:2."),
+    ("mark j10:4", "Hint: your ring j10:4 is too wide."),
+    ("throw p10:3 j10:2 i10:1", "Hint: no stone bounced under your ring i10:1."),
+    ("mark j10:1", "Hint: your ring j10:1 is too narrow."),
+    ("erase j10", "Hint: look again at the cells where you erased a ring."),
+  )
+
+  var game = sample_game()
+  _ = respond(edit game, "mark p10:3 j10:2 h10:1 u7:3 u13:2 u16:1")
+  _ = respond(edit game, line)
+  expect respond(edit game, "hint") == Reply { text }
+}
+
+table Spot | cell: Str {
+  first    | "p10"
+  second   | "j10"
+  third    | "h10"
+  other    | "u7"
+  empty    | "a1"
+}
+
+type Step = mark(Spot, water.Radius) | erase(Spot) | throw | erase_throw | hint
+
+test "no hint names a bounce on a cell that was typed or hinted before" (steps: List<Step>) {
+  var game = sample_game(), seen = List<Text>()
+  for step in steps {
+    match step {
+      :mark(spot, radius) => {
+        _ = respond(edit game, "mark {spot.cell}:{radius}")
+        seen.push(spot.cell)
+      }
+      :erase(spot) => _ = respond(edit game, "erase {spot.cell}")
+      :throw => {
+        _ = respond(edit game, "throw u7:3 u13:2 u16:1")
+        seen.append(["u7", "u13", "u16"])
+      }
+      :erase_throw => _ = respond(edit game, "erase 1")
+      :hint => {
+        reply = respond(edit game, "hint")
+        if reply.text.strip_prefix("Hint: a stone bounced at ") is some(rest) {
+          cell = rest.cut(':').0
+          expect not seen.any(name => name == cell)
+          seen.push(cell)
+        }
+      }
+    }
+  }
+}
+
 test "a refusal says what was wrong" {
   (line, text) = each(
     ("throw a1:3 d1:2", "A throw needs at least 3 bounces."),
