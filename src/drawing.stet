@@ -12,6 +12,25 @@ fn height_text(height: Int) -> Text {
   }
 }
 
+pub type Ink = plain | colored
+
+// The terminal's code for each color: crests are warm, troughs are cool and flat water is dim.
+table color(height: Int) -> Str {
+  0    => "2"
+  1    => "33"
+  -1   => "36"
+  2..  => "1;31"
+  else => "1;34"
+}
+
+fn cell_text(height: Int, width: Size, ink: Ink) -> Text {
+  text = height_text(height).pad_start(width)
+  match ink {
+    :plain => text
+    :colored => "\u{1b}[{color(height)}m{text}\u{1b}[0m"
+  }
+}
+
 // Every cell is as wide as the widest needs, so that the columns always line up.
 fn cell_width(surface: Surface) -> Size {
   var widest = 2
@@ -24,7 +43,7 @@ fn cell_width(surface: Surface) -> Size {
   widest + 1
 }
 
-pub fn draw(surface: Surface) -> Text {
+pub fn draw(surface: Surface, ink: Ink = :plain) -> Text {
   width = cell_width(surface)
   var heading = "  "
   for column in 0..water.width { heading.add(column_name(column).pad_start(width)) }
@@ -33,7 +52,7 @@ pub fn draw(surface: Surface) -> Text {
   for row in 0..water.depth {
     var line = "{row + 1}".pad_start(2)
     for column in 0..water.width {
-      line.add(height_text(surface.at(Cell { column, row })).pad_start(width))
+      line.add(cell_text(surface.at(Cell { column, row }), width, ink))
     }
 
     lines.push("{line}  {row + 1}")

@@ -33,3 +33,13 @@ test "every height reads back from the drawing" (bounces: List<Bounce>) {
     }
   }
 }
+
+test "color changes nothing but the color" (bounces: List<Bounce>) {
+  surface = Surface.of(bounces)
+  var stripped = draw(surface, :colored)
+  for code in ["0", "2", "33", "36", "1;31", "1;34"] {
+    stripped = stripped.replace("\u{1b}[{code}m", "")
+  }
+
+  expect stripped == draw(surface)
+}

@@ -1,7 +1,8 @@
 // Read the Ripples: work out where skipped stones bounced from a picture of their rings.
 import cli
 import io
-import ./drawing
+import unix { Terminal }
+import ./drawing { Ink }
 import ./games { Game }
 import ./messages
 import ./ponds { Level }
@@ -17,8 +18,18 @@ Options is cli.Cli { level as "--level", pond as "--pond NUMBER" }
 
 const random_ponds = 99_999  // A random pond's number is short enough to pass on to a friend.
 
+fn ink() -> Ink {
+  is_turned_off = Env.get("NO_COLOR") is some(value) and not value.is_empty()
+  is_dumb = Env.get("TERM") is some(name) and name == "dumb"
+  if Terminal.is_terminal(:output) and not is_turned_off and not is_dumb {
+    :colored
+  } else {
+    :plain
+  }
+}
+
 fn show(reply: Reply) {
-  if reply.picture is some(surface) { Console.print("\n{drawing.draw(surface)}\n") }
+  if reply.picture is some(surface) { Console.print("\n{drawing.draw(surface, ink())}\n") }
   if not reply.text.is_empty() { Console.print(reply.text) }
 }
 

@@ -49,3 +49,19 @@ test "a line that isn't UTF-8 is refused like any other" with scenarios {
     expect result.stdout.contains("isn't a command") and result.stdout.contains("Unexplained")
   })
 }
+
+test "the pond is colored only on a terminal that wants it" with scenarios {
+  with_game(() => {
+    for (arguments, has_terminal, is_colored) in [
+      ("--pond 3", true, true),
+      ("--pond 3", false, false),
+      ("NO_COLOR=1 --pond 3", true, false),
+      ("TERM=dumb --pond 3", true, false),
+    ] {
+      game = start_command(arguments, has_terminal: has_terminal)
+      game.type_text("quit\n")
+      expect game.wait_for_exit(1s) == 0
+      expect game.stdout().contains("\u{1b}[") == is_colored
+    }
+  })
+}
