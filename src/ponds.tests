@@ -35,3 +35,45 @@ test "stones have to overlap, without sharing a cell or hiding a ring" {
   expect not is_good([eastward(5, 5), eastward(8, 5)])
   expect not is_good([eastward(0, 0), eastward(4, 4)])
 }
+
+// How much the sum of the squared heights falls if a ring is placed (1) or taken back (-1).
+fn calming(leftover: Surface, ring: Bounce, sign: Int) -> Int {
+  var total = 0
+  for row in 0..water.depth {
+    for column in 0..water.width {
+      cell = Cell { column, row }
+      change = sign * ring.height_at(cell)
+      total += change * (2 * leftover.at(cell) - change)
+    }
+  }
+
+  total
+}
+
+// Plays without seeing the throws. Each turn places or takes back whichever ring calms the most.
+fn can_be_read(picture: Surface, max_radius: Radius) -> Bool {
+  rings = water.all_cells().flat_map(cell => {
+    List.filled_by(max_radius, i => Bounce { cell, radius: i + 1 })
+  })
+
+  var placed = List<Bounce>()
+  for _ in 0..60 {
+    leftover = picture.minus(Surface.of(placed))
+    if leftover.is_flat() { return true }
+    best = rings.max_by(ring => calming(leftover, ring, 1)) else panic("there are no rings")
+    if placed.find_max_by(ring => calming(leftover, ring, -1)) is some(worst)
+        and calming(leftover, placed[worst], -1) > calming(leftover, best, 1) {
+      _ = placed.remove(worst)
+    } else {
+      placed.push(best)
+    }
+  }
+
+  false
+}
+
+test "the first ponds can be read from the picture alone, one ring at a time" {
+  set_time_limit(120s)
+  level = each(Level.all)
+  expect can_be_read(generate(level, each(1, 2, 3, 4, 5)).picture, level.max_radius)
+}

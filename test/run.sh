@@ -10,3 +10,9 @@ for level in easy medium hard; do
     tail -n 1 replay | grep -q '^The pond is flat' || { echo "$level $number wasn't won"; exit 1; }
   done
 done
+
+# A line of a megabyte is answered like any other, and the game goes on.
+{ printf mark; yes ' a1:3' | head -n 200000 | tr -d '\n'; printf '\ngiveup\n'; } > long
+"$PROGRAM" --pond 1 < long > out
+grep -qx 'Marks: a1:3' out
+grep -q '^These throws made the picture' out
