@@ -29,6 +29,8 @@ fn play(edit game: Game, move: Move) -> Reply {
 
 // A bounce that's revealed is marked too, so it counts as found and is never revealed again.
 fn give_hint(edit game: Game) -> Reply {
+  claim if hints.choose(old game) is :bounce(bounce) { game.tried.has(bounce.cell) }
+
   hint = hints.choose(game)
   :bounce(bounce) = hint else return Reply { text: messages.hint(hint) }
   reply = play(edit game, :mark([bounce]))

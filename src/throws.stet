@@ -65,7 +65,15 @@ pub fn Throw.of(bounces: [Bounce]) -> Throw {
   Throw { bounces }
 }
 
-pub fn all_bounces(throws: [Throw]) -> List<Bounce> { throws.flat_map(throw => throw.bounces) }
+pub fn all_bounces(throws: [Throw]) -> List<Bounce> {
+  // The claims about heights, wins and hints all rely on this to lose no bounce and to add none.
+  claim every bounce: Bounce {
+    result.count(each => each == bounce)
+      == throws.sum(throw => throw.bounces.count(each => each == bounce))
+  }
+
+  throws.flat_map(throw => throw.bounces)
+}
 
 // The rule only compares neighbors. A player relies on it for any two bounces of a stone.
 pub proof fn earlier_rings_are_wider(throw: Throw, earlier: Int, later: Int) {
