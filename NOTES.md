@@ -16,3 +16,21 @@
 4. Every pond can be won, and none is won before I start.
 5. A hint never reveals a bounce that I've already found, and never lies.
 6. A line that's refused changes nothing.
+
+## Other rules that a player would notice
+- The pond is 24 cells by 16. Every bounce is on it, and a radius is from 1 to 9.
+- A cell is on a ring's crest if its distance from the bounce rounds to the radius, and in the trough
+  if it rounds to one less. The bank cuts rings off, and reflects nothing.
+- A throw may follow a line of any slope. The player may make any number of throws, and they may share
+  cells.
+- Easy ponds hide 2 stones, medium ones 3 and hard ones 4. Only hard ones have stones that leave the
+  rows, columns and diagonals, by knight's moves.
+- No two hidden bounces share a cell, each stone's ripples meet another's, and about half or more of
+  each ring shows in the picture.
+- The opening gives the number of stones and bounces, and the level's largest radius.
+- A cell holds one mark, which gives way to a new mark or a throw on that cell. Erasing the throw
+  doesn't bring it back. Marks never win, and any that are left over are cleared by the win.
+- A hint marks the widest bounce that hasn't been found. When there's none, it points out a wrong ring,
+  says to look again at erased ones, or says that all are found. Hints are free.
+- A run plays one pond, and saves nothing. A win, `giveup`, `quit` and the end of the input all exit
+  with 0, unreadable input with 1, and a wrong option with 2.
