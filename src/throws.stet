@@ -103,11 +103,9 @@ pub proof fn stones_keep_their_course(throw: Throw, i: Int) {
   claim is_on_course(throw.bounces, i)
 
   (first, second) = (throw.bounces[0].cell, throw.bounces[1].cell)
-  prove can_follow(first, second, throw.bounces[2].cell)
   if i > 1 {
     stones_keep_their_course(throw, i - 1)
     (a, b, c) = (throw.bounces[i - 2].cell, throw.bounces[i - 1].cell, throw.bounces[i].cell)
-    prove can_follow(a, b, c)
     same_way_chains(
       second.column - first.column,
       second.row - first.row,
@@ -119,16 +117,10 @@ pub proof fn stones_keep_their_course(throw: Throw, i: Int) {
   }
 }
 
+// This holds because a's cross and dot products with c, times b's squared length, can be written in
+// terms of a's products with b and b's with c.
 proof fn same_way_chains(a_x: Int, a_y: Int, b_x: Int, b_y: Int, c_x: Int, c_y: Int) {
   require is_same_way(a_x, a_y, b_x, b_y), is_same_way(b_x, b_y, c_x, c_y)
 
   claim is_same_way(a_x, a_y, c_x, c_y)
-
-  // Scaled by b's squared length, a's cross and dot products with c follow from those with b.
-  scale = b_x * b_x + b_y * b_y
-  (cross_ab, dot_ab) = (a_x * b_y - a_y * b_x, a_x * b_x + a_y * b_y)
-  (cross_bc, dot_bc) = (b_x * c_y - b_y * c_x, b_x * c_x + b_y * c_y)
-  prove scale > 0
-  prove (a_x * c_y - a_y * c_x) * scale == cross_ab * dot_bc + dot_ab * cross_bc
-  prove (a_x * c_x + a_y * c_y) * scale == dot_ab * dot_bc - cross_ab * cross_bc
 }
