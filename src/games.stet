@@ -11,6 +11,7 @@ pub type Game {
   // Every cell that has ever had a ring of the player's on it. Hints keep away from these.
   pub readonly tried: Set<Cell>,
 }
+  claim every cell: Cell { @marks.count(mark => mark.cell == cell) <= 1 }
   claim every mark in @marks { @tried.has(mark.cell) }
   claim every throw in @thrown {
     every bounce in throw.bounces { @tried.has(bounce.cell) }
@@ -28,6 +29,17 @@ spec fn height(bounces: [Bounce], cell: Cell) -> Int {
   bounces.sum(bounce => bounce.height_at(cell))
 }
 
+spec fn reproduces_picture(game: Game) -> Bool {
+  every cell: Cell {
+    height(throws.all_bounces(game.thrown), cell) == game.pond.picture.at(cell)
+  }
+}
+
+// Whether one of the rings is centered on the cell.
+pub spec fn is_on(rings: [Bounce], cell: Cell) -> Bool {
+  any ring in rings { ring.cell == cell }
+}
+
 pub fn Game.new(pond: Pond) -> Game {
   claim result.pond == pond and result.thrown.is_empty() and result.marks.is_empty()
   claim result.tried.is_empty()
@@ -35,11 +47,80 @@ pub fn Game.new(pond: Pond) -> Game {
   Game { pond, thrown: [], marks: [], tried: Set() }
 }
 
-pub fn Game.mark_at(self, cell: Cell) -> Bounce? { @marks.first_where(mark => mark.cell == cell) }
+pub fn Game.mark_at(self, cell: Cell) -> Bounce? {
+  claim (result is none) == not is_on(@marks, cell)
+  claim if result is some(mark) { mark.cell == cell and @marks.has(mark) }
+
+  @marks.first_where(mark => mark.cell == cell)
+}
+
+// The only move that's refused is to erase something that isn't there.
+pub spec fn allows(game: Game, move: Move) -> Bool {
+  match move {
+    :throw(_) | :mark(_) => true
+    :erase_throw(number) => 1 <= number <= game.thrown.size
+    :erase_mark(cell) => is_on(game.marks, cell)
+  }
+}
+
+spec fn throws_after(thrown: [Throw], move: Move) -> [Throw] {
+  match move {
+    :throw(throw) => thrown + [throw]
+    :erase_throw(number) if 1 <= number <= thrown.size => thrown[..number - 1] + thrown[number..]
+    else => thrown
+  }
+}
+
+spec fn puts_ring_on(move: Move, cell: Cell) -> Bool {
+  match move {
+    :throw(throw) => is_on(throw.bounces, cell)
+    :mark(bounces) => is_on(bounces, cell)
+    :erase_throw(_) | :erase_mark(_) => false
+  }
+}
+
+spec fn is_last_on_its_cell(rings: [Bounce], ring: Bounce) -> Bool {
+  last = rings.last() else return false
+  if last.cell == ring.cell {
+    last == ring
+  } else {
+    is_last_on_its_cell(rings[..rings.size - 1], ring)
+  }
+}
+
+// If a move marks one cell twice, the later ring stands.
+spec fn adds_mark(move: Move, ring: Bounce) -> Bool {
+  move is :mark(bounces) and is_last_on_its_cell(bounces, ring)
+}
+
+spec fn clears_mark(move: Move, cell: Cell) -> Bool {
+  puts_ring_on(move, cell) or move == :erase_mark(cell)
+}
+
+// All that a move does to a game.
+pub spec fn leads_to(before: Game, move: Move, after: Game) -> Bool {
+  after.pond == before.pond
+    and after.thrown == throws_after(before.thrown, move)
+    and (every cell: Cell {
+      after.tried.has(cell) == (before.tried.has(cell) or puts_ring_on(move, cell))
+    })
+    and if reproduces_picture(after) {
+      after.marks.is_empty()
+    } else {
+      every ring: Bounce {
+        after.marks.has(ring)
+          == (adds_mark(move, ring) or before.marks.has(ring) and not clears_mark(move, ring.cell))
+      }
+    }
+}
 
 pub fn Game.play(edit self, move: Move) {
-  claim @pond == old @pond
+  claim succeeds == allows(old self, move)
+  claim if succeeds { leads_to(old self, move, self) }
   claim if fails { self == old self }
+
+  // What a player relies on most is also said without `leads_to`, in case of a slip there.
+  claim @pond == old @pond
   claim if move is :throw(throw) { succeeds and @thrown == old @thrown + [throw] }
   claim if move is :mark(_) | :erase_mark(_) { @thrown == old @thrown }
   claim every cell in old @tried { @tried.has(cell) }
@@ -52,10 +133,27 @@ pub fn Game.play(edit self, move: Move) {
   match move {
     :throw(throw) => {
       @marks.retain(mark => not throw.bounces.any(bounce => bounce.cell == mark.cell))
-      for bounce in throw.bounces { _ = @tried.add(bounce.cell) }
+      for at, bounce in throw.bounces {
+        invariant every cell: Cell {
+          @tried.has(cell) == ((old @tried).has(cell) or is_on(throw.bounces[..at], cell))
+        }
+
+        _ = @tried.add(bounce.cell)
+      }
+
       @thrown.push(throw)
     }
-    :mark(bounces) => for bounce in bounces {
+    :mark(bounces) => for at, bounce in bounces {
+      invariant every cell: Cell {
+        @tried.has(cell) == ((old @tried).has(cell) or is_on(bounces[..at], cell))
+      }
+
+      invariant every ring: Bounce {
+        @marks.has(ring)
+          == (is_last_on_its_cell(bounces[..at], ring)
+            or (old @marks).has(ring) and not is_on(bounces[..at], ring.cell))
+      }
+
       @marks.retain(mark => mark.cell != bounce.cell)
       _ = @tried.add(bounce.cell)
       @marks.push(bounce)

@@ -51,3 +51,14 @@ test "a throw that's made twice spoils the win until it's erased" {
   game.play(:erase_throw(1))
   expect game.is_won()
 }
+
+test "erasing a throw takes back that one, and keeps the others in order" {
+  (number, rows_left) = each((1, [2, 3]), (2, [1, 3]), (3, [1, 2]))
+  var game = game_hiding([[ring(2, 7, 3), ring(6, 7, 2), ring(8, 7, 1)]])
+  for row in 1..=3 {
+    game.play(:throw(Throw.of([ring(2, row, 3), ring(6, row, 2), ring(8, row, 1)])))
+  }
+
+  game.play(:erase_throw(number))
+  expect game.thrown.map(throw => throw.bounces[0].cell.row) == rows_left
+}
