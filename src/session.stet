@@ -1,6 +1,6 @@
 // Answers one line from the player. Nothing here reads or prints.
-import ./commands
-import ./games { Game, Move }
+import ./commands { Command }
+import ./games { Game, Move, leads_to }
 import ./hints
 import ./messages
 import ./notation { Landing }
@@ -43,8 +43,45 @@ fn with_radius(game: Game, landing: Landing) -> Bounce {
   game.mark_at(landing.cell) else fail notation.Typo.no_radius(landing.cell)
 }
 
-fn carry_out(edit game: Game, line: Str) -> Reply {
-  command = commands.parse(line) else return Reply {}
+// Whether the bounces are the ones that the player typed, with the marks filling in for any radius.
+spec fn are_as_typed(bounces: [Bounce], landings: [Landing], marks: [Bounce]) -> Bool {
+  bounces.size == landings.size and every i in 0..landings.size {
+    bounces[i].cell == landings[i].cell
+      and if landings[i].radius is some(radius) {
+        bounces[i].radius == radius
+      } else {
+        marks.has(bounces[i])
+      }
+  }
+}
+
+spec fn can_obey(game: Game, command: Command) -> Bool {
+  match command {
+    :throw(landings) => any throw: Throw { are_as_typed(throw.bounces, landings, game.marks) }
+    :erase_mark(cell) => games.allows(game, :erase_mark(cell))
+    :erase_throw(number) => games.allows(game, :erase_throw(number))
+    else => true
+  }
+}
+
+// All that a command does to a game.
+spec fn obeys(before: Game, command: Command, after: Game) -> Bool {
+  match command {
+    :mark(bounces) => leads_to(before, :mark(bounces), after)
+    :throw(landings) => after.thrown.last() is some(throw)
+      and are_as_typed(throw.bounces, landings, before.marks)
+      and leads_to(before, :throw(throw), after)
+    :erase_mark(cell) => leads_to(before, :erase_mark(cell), after)
+    :erase_throw(number) => leads_to(before, :erase_throw(number), after)
+    :hint if hints.choose(before) is :bounce(bounce) => leads_to(before, :mark([bounce]), after)
+    else => after == before
+  }
+}
+
+fn carry_out(edit game: Game, command: Command) -> Reply {
+  claim succeeds == can_obey(old game, command)
+  claim if succeeds { obeys(old game, command, game) }
+
   match command {
     :mark(bounces) => play(edit game, :mark(bounces))
     :throw(landings) => {
@@ -70,12 +107,25 @@ fn carry_out(edit game: Game, line: Str) -> Reply {
 }
 
 pub fn respond(edit game: Game, line: Str) -> Reply {
+  claim if (commands.parse(line) catch _ { none }) is some(command) {
+    if can_obey(old game, command) {
+      result.outcome != :refused and obeys(old game, command, game)
+    } else {
+      result.outcome == :refused
+    }
+  } else {
+    game == old game
+  }
+
   claim game.pond == (old game).pond
   claim every cell in (old game).tried { game.tried.has(cell) }
   claim if result.outcome is :refused { game == old game }
   claim if not (old game).is_won() { (result.outcome is :won) == game.is_won() }
 
-  carry_out(edit game, line) catch e {
+  {
+    command = commands.parse(line) else return Reply {}
+    carry_out(edit game, command)
+  } catch e {
     text = match e {
       notation.Typo(typo) => messages.typo(typo)
       commands.Mistake(mistake) => messages.mistake(mistake)

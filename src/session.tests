@@ -26,6 +26,13 @@ test "a wrong throw adds ripples, and erasing it can win" {
   expect respond(edit game, "erase 1").outcome == :won
 }
 
+test "a throw is erased by its number, and the later ones move up" {
+  var game = sample_game()
+  for row in 1..=3 { _ = respond(edit game, "throw a{row}:3 d{row}:2 e{row}:1") }
+  expect respond(edit game, "erase 2").text
+    .starts_with("Throw 1: a1:3 d1:2 e1:1\nThrow 2: a3:3 d3:2 e3:1\nUnexplained")
+}
+
 test "marks explain ripples, but only throws win" {
   var game = sample_game()
   marked = respond(edit game, "mark h10:1 j10:2 p10:3 u7:3 u13:2 u16:1")
