@@ -176,14 +176,18 @@ fn Game.left_by_throws(self) -> Surface {
   @pond.picture.minus(Surface.of(throws.all_bounces(@thrown)))
 }
 
+pub spec fn is_leftover(surface: Surface, game: Game) -> Bool {
+  every cell: Cell {
+    surface.at(cell)
+      == height(throws.all_bounces(game.pond.hidden), cell)
+        - height(throws.all_bounces(game.thrown), cell)
+        - height(game.marks, cell)
+  }
+}
+
 // The ripples that neither the throws nor the marks explain.
 pub fn Game.leftover(self) -> Surface {
-  claim every cell: Cell {
-    result.at(cell)
-      == height(throws.all_bounces(@pond.hidden), cell)
-        - height(throws.all_bounces(@thrown), cell)
-        - height(@marks, cell)
-  }
+  claim is_leftover(result, self)
 
   @left_by_throws().minus(Surface.of(@marks))
 }

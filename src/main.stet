@@ -35,6 +35,17 @@ fn show(reply: Reply) {
 
 // Plays until the game is over or the input ends.
 fn play(level: Level, number: u32) {
+  // The game opens with its pond's picture, and then shows only the reply to the latest line.
+  claim before show(reply) {
+    if session.respond never called {
+      any ponds.generate(chosen_level, chosen_number) returned pond {
+        (chosen_level, chosen_number) == (level, number) and reply.picture == pond.picture
+      }
+    } else {
+      last session.respond returned reply
+    }
+  }
+
   var game = Game.new(ponds.generate(level, number)), input = io.stdin()
   Console.print(messages.opening(level, number, game.pond))
   show(Reply { picture: game.pond.picture, text: messages.first_advice })

@@ -78,9 +78,23 @@ spec fn obeys(before: Game, command: Command, after: Game) -> Bool {
   }
 }
 
+spec fn is_right_picture(picture: Surface?, before: Game, command: Command, after: Game) -> Bool {
+  match command {
+    :hint if hints.choose(before) is not :bounce(_) => picture is none
+    :mark(_) | :throw(_) | :erase_mark(_) | :erase_throw(_) | :hint | :look =>
+      picture is some(shown) and games.is_leftover(shown, after)
+    :picture => picture == after.pond.picture
+    :ring(radius) => picture is some(shown) and every cell: Cell {
+      shown.at(cell) == Bounce { cell: middle, radius }.height_at(cell)
+    }
+    :help | :give_up | :quit => picture is none
+  }
+}
+
 fn carry_out(edit game: Game, command: Command) -> Reply {
   claim succeeds == can_obey(old game, command)
   claim if succeeds { obeys(old game, command, game) }
+  claim if succeeds { is_right_picture(result.picture, old game, command, game) }
 
   match command {
     :mark(bounces) => play(edit game, :mark(bounces))
@@ -109,17 +123,20 @@ fn carry_out(edit game: Game, command: Command) -> Reply {
 pub fn respond(edit game: Game, line: Str) -> Reply {
   claim if (commands.parse(line) catch _ { none }) is some(command) {
     if can_obey(old game, command) {
-      result.outcome != :refused and obeys(old game, command, game)
+      result.outcome != :refused
+        and obeys(old game, command, game)
+        and is_right_picture(result.picture, old game, command, game)
+        and (result.outcome is :left) == (command is :give_up | :quit)
     } else {
       result.outcome == :refused
     }
   } else {
-    game == old game
+    game == old game and result.picture is none and result.outcome is :continues | :refused
   }
 
   claim game.pond == (old game).pond
   claim every cell in (old game).tried { game.tried.has(cell) }
-  claim if result.outcome is :refused { game == old game }
+  claim if result.outcome is :refused { game == old game and result.picture is none }
   claim if not (old game).is_won() { (result.outcome is :won) == game.is_won() }
 
   {
