@@ -18,6 +18,8 @@ pub type Pond { pub readonly hidden: List<Throw>, pub readonly picture: Surface 
 
 // Returns none if the throws leave nothing to explain.
 pub fn Pond.of(hidden: [Throw]) -> Pond? {
+  claim if result is some(pond) { pond.hidden == hidden }
+
   picture = Surface.of(throws.all_bounces(hidden))
   if picture.is_flat() { none } else { Pond { hidden, picture } }
 }
@@ -26,13 +28,35 @@ const compass_steps = [(1, 0), (1, 1), (0, 1), (-1, 1), (-1, 0), (-1, -1), (0, -
 const slanted_steps = [(2, 1), (1, 2), (-1, 2), (-2, 1), (-2, -1), (-1, -2), (1, -2), (2, -1)]
 const max_steps_in_a_hop = 7
 
+// Any level allows rows, columns and diagonals. One with slants also allows knight's moves.
+spec fn allows_heading(level: Level, across: Int, down: Int) -> Bool {
+  follows_compass = across == 0 or down == 0 or across.abs() == down.abs()
+  moves_like_knight = across.abs() == 2 * down.abs() or down.abs() == 2 * across.abs()
+  follows_compass or level.has_slants and moves_like_knight
+}
+
+spec fn suits(throw: Throw, level: Level) -> Bool {
+  (first, second) = (throw.bounces[0].cell, throw.bounces[1].cell)
+  throw.bounces.size <= level.max_bounces
+    and (every bounce in throw.bounces { bounce.radius <= level.max_radius })
+    and allows_heading(level, second.column - first.column, second.row - first.row)
+}
+
 // Returns `count` different numbers from 1 to `high`, largest first.
 fn falling_numbers(edit rng: Rng, count: Size, high: Size) -> List<Int> {
+  claim result.size == min(count, high)
+  claim every number in result { 1 <= number <= high }
+  claim every i in 1..result.size { result[i] < result[i - 1] }
+
   rng.sample(List.filled_by(high, i => i + 1), count).sorted().reversed()
 }
 
 // Returns none if the stone would leave the pond.
 fn try_throw(edit rng: Rng, level: Level, step: (Int, Int)) -> Throw? {
+  proved require allows_heading(level, step.0, step.1)
+
+  claim if result is some(throw) { suits(throw, level) }
+
   count = rng.between(throws.min_bounces, level.max_bounces)
   radii = falling_numbers(edit rng, count, level.max_radius)
   hops = falling_numbers(edit rng, count - 1, max_steps_in_a_hop)
@@ -40,6 +64,13 @@ fn try_throw(edit rng: Rng, level: Level, step: (Int, Int)) -> Throw? {
 
   var bounces = List<Bounce>()
   for i, radius in radii {
+    invariant bounces.size == i
+    invariant every k in 0..i {
+      bounces[k].radius == radii[k]
+        and bounces[k].cell.column == column + hops[..k].sum() * step.0
+        and bounces[k].cell.row == row + hops[..k].sum() * step.1
+    }
+
     steps = hops[..i].sum()
     cell = try Cell.of(column + steps * step.0, row + steps * step.1)
     bounces.push(Bounce { cell, radius })
@@ -53,6 +84,8 @@ fn try_throw(edit rng: Rng, level: Level, step: (Int, Int)) -> Throw? {
 // The direction is chosen just once, or the ones that fit the pond most easily would crowd out the
 // rest.
 fn random_throw(edit rng: Rng, level: Level) -> Throw {
+  claim suits(result, level)
+
   steps = if level.has_slants and rng.below(3) == 0 { slanted_steps } else { compass_steps }
   step = steps[rng.below(steps.size)]
   loop {
@@ -84,6 +117,13 @@ fn Pond.is_good_puzzle(self) -> Bool {
 }
 
 pub fn generate(level: Level, number: u32) -> Pond {
+  claim result.hidden.size == level.stones
+  claim every throw in result.hidden { suits(throw, level) }
+
+  // Hints go by cell, so finding one of two bounces on a cell would keep the other from being
+  // hinted.
+  claim throws.all_bounces(result.hidden).all_distinct(bounce => bounce.cell)
+
   var rng = random.stream(number, Int(level))
   loop {
     var hidden = List<Throw>()

@@ -21,6 +21,35 @@ test "a pond keeps to its level" (level: Level, number: u32) {
   }
 }
 
+test "each level has more stones and wider rings, and only hard has slants" {
+  expect Level.all.map(level => (level.stones, level.max_radius, level.has_slants))
+    == [(2, 4, false), (3, 5, false), (4, 6, true)]
+}
+
+fn is_rippled_by(throw: Throw, cell: Cell) -> Bool {
+  throw.bounces.any(bounce => bounce.height_at(cell) != 0)
+}
+
+test "each stone meets another, and about half of each ring shows" (level: Level, number: u32) {
+  pond = generate(level, number)
+  cells = water.all_cells()
+  shared = cells.filter(cell => pond.hidden.count(throw => is_rippled_by(throw, cell)) > 1)
+  for throw in pond.hidden {
+    expect shared.any(cell => is_rippled_by(throw, cell))
+    for bounce in throw.bounces {
+      in_open_water = Bounce { ..bounce, cell: Cell { column: 11, row: 7 } }
+      whole = cells.count(cell => in_open_water.height_at(cell) != 0)
+      showing = cells.count(
+        cell => bounce.height_at(cell) != 0
+          and bounce.height_at(cell) == pond.picture.at(cell).sign()
+      )
+
+      // The search only estimates a whole ring's size, so half may be short by one cell.
+      expect showing >= whole / 2 - 1
+    }
+  }
+}
+
 test "a number always gives the same pond, and the next gives another" {
   level = each(Level.all)
   expect generate(level, 7).hidden == generate(level, 7).hidden
