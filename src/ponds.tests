@@ -1,3 +1,4 @@
+import ./notation
 import ./water { Column, Row }
 
 fn eastward(column: Column, row: Row) -> Throw {
@@ -54,6 +55,23 @@ test "a number always gives the same pond, and the next gives another" {
   level = each(Level.all)
   expect generate(level, 7).hidden == generate(level, 7).hidden
   expect generate(level, 7).hidden != generate(level, 8).hidden
+}
+
+fn hidden_throws(level: Level, number: u32) -> Text {
+  generate(level, number).hidden.map(throw => notation.bounce_names(throw.bounces)).join(", ")
+}
+
+// Players pass these numbers on, so if this fails, mend the code. test/same_ponds.sh holds more.
+test hidden_throws {
+  :easy, 0            => "n6:4 r6:3 s6:1, i6:3 d11:2 b13:1"
+  :easy, 42           => "i4:4 o10:2 s14:1, k12:3 e6:2 d5:1"
+  :easy, 4294967295   => "l9:4 h13:3 g14:1, o5:4 h12:2 f14:1"
+  :medium, 0          => "k12:5 m14:4 n15:1, r14:5 m9:4 i5:3, w8:5 q8:4 o8:3 n8:2"
+  :medium, 42         => "e11:5 i7:4 l4:1, g13:5 c9:3 b8:1, n14:5 k11:4 i9:2"
+  :medium, 4294967295 => "u5:4 u12:3 u14:1, p4:5 l4:3 j4:2, m10:4 m4:3 m2:1"
+  :hard, 0            => "t14:5 h8:3 b5:1, g10:6 n10:3 s10:2 u10:1, l4:4 l9:2 l13:1, h3:4 k9:3 l11:2"
+  :hard, 42           => "s7:6 s11:3 s14:2 s15:1, e12:3 j7:2 n3:1, n6:4 j8:3 h9:2, d8:4 g5:3 h4:2"
+  :hard, 4294967295   => "q3:6 t9:2 u11:1, f12:3 h14:2 i15:1, r7:4 k14:3 j15:1, m9:6 r9:4 u9:1"
 }
 
 test "flat water is no puzzle" { expect Pond.of([]) is none }
