@@ -26,8 +26,23 @@ spec fn is_true(hint: Hint, game: Game) -> Bool {
   }
 }
 
+// A true hint could still pass over a wider bounce, fault a right ring or overlook a wrong one.
+// one.
+spec fn is_most_useful(hint: Hint, game: Game) -> Bool {
+  hidden = throws.all_bounces(game.pond.hidden)
+  placed = throws.all_bounces(game.thrown) + game.marks
+  match hint {
+    :bounce(given) => every other in hidden {
+      game.tried.has(other.cell) or other.radius <= given.radius
+    }
+    :stray(ring) | :too_wide(ring) | :too_narrow(ring) => not hidden.has(ring)
+    :taken_back | :all_found => every ring in placed { hidden.has(ring) }
+  }
+}
+
 pub fn choose(game: Game) -> Hint {
   claim is_true(result, game)
+  claim is_most_useful(result, game)
   claim (result is :bounce(_))
     == any bounce in throws.all_bounces(game.pond.hidden) { not game.tried.has(bounce.cell) }
   claim if result is :bounce(bounce) { not game.tried.has(bounce.cell) }

@@ -36,8 +36,33 @@ pub type Foul =
   | hop_not_shorter(Cell)
   | ring_not_narrower(Cell)
 
+spec fn is_true_of_hops(foul: Foul, a: Cell, b: Cell, c: Cell) -> Bool {
+  (x, y) = (b.column - a.column, b.row - a.row)
+  (next_x, next_y) = (c.column - b.column, c.row - b.row)
+  match foul {
+    :stands_still(cell) => cell == b and (a == b or b == c)
+    :turns(cell) => cell == b and a != b and b != c and not is_same_way(x, y, next_x, next_y)
+    :hop_not_shorter(cell) => cell == c and next_x * next_x + next_y * next_y >= x * x + y * y
+    :too_few_bounces | :ring_not_narrower(_) => false
+  }
+}
+
+// Whether the bounces really have this foul, at the cell that it names.
+spec fn is_true(foul: Foul, bounces: [Bounce]) -> Bool {
+  match foul {
+    :too_few_bounces => bounces.size < 3
+    :ring_not_narrower(cell) => any i in 1..bounces.size {
+      bounces[i].cell == cell and bounces[i].radius >= bounces[i - 1].radius
+    }
+    else => any i in 2..bounces.size {
+      is_true_of_hops(foul, bounces[i - 2].cell, bounces[i - 1].cell, bounces[i].cell)
+    }
+  }
+}
+
 fn hop_foul(a: Cell, b: Cell, c: Cell) -> Foul? {
   claim (result is none) == can_follow(a, b, c)
+  claim if result is some(foul) { is_true_of_hops(foul, a, b, c) }
 
   if a == b or b == c { return :stands_still(b) }
   (x, y) = (b.column - a.column, b.row - a.row)
@@ -50,6 +75,7 @@ fn hop_foul(a: Cell, b: Cell, c: Cell) -> Foul? {
 pub fn Throw.of(bounces: [Bounce]) -> Throw {
   claim succeeds == is_legal(bounces)
   claim if succeeds { result.bounces == bounces }
+  claim if fails foul { is_true(foul, bounces) }
 
   if bounces.size < min_bounces { fail Foul.too_few_bounces }
   for i in 2..bounces.size {
