@@ -1,5 +1,6 @@
 // These tests run the real main on a simulated machine.
-import server/scenarios { becomes_true, run_command, start_command }
+import server/scenarios { CommandResult, becomes_true, run_command, start_command }
+import ./model { Model, Ring }
 
 fn with_game(scene: fn()) { scenarios.run(main, autostart: false, scene) }
 
@@ -62,6 +63,129 @@ test "the pond is colored only on a terminal that wants it" with scenarios {
       game.type_text("quit\n")
       expect game.wait_for_exit(1s) == 0
       expect game.stdout().contains("\u{1b}[") == is_colored
+    }
+  })
+}
+
+// Steps are about a hidden stone or bounce, so that they often meet on a cell, and sometimes win.
+type Pick = Int where 0 <= it < 16
+type Slip = exact | too_wide | too_narrow | mirrored
+type ThrowNumber = Int where 0 <= it <= 3
+type Steps = List<Step> where it.size <= 24
+
+type Step =
+  | throw(stone: Pick, Slip)
+  | join_marks(stone: Pick)
+  | mark(bounce: Pick, Slip)
+  | mark_all
+  | erase_mark(bounce: Pick)
+  | erase_throw(ThrowNumber)
+  | hint
+  | look
+  | picture
+
+fn slipped(ring: Ring, slip: Slip) -> Ring {
+  match slip {
+    :exact => ring
+    :too_wide => Ring { ..ring, radius: ring.radius + 1 }
+    :too_narrow => Ring { ..ring, radius: max(ring.radius - 1, 1) }
+    :mirrored => Ring { ..ring, column: 23 - ring.column }
+  }
+}
+
+// Returns the line to type, and what should be printed for it.
+fn take_step(edit plain: Model, stones: [List<Ring>], step: Step) -> (Text, Text) {
+  bounces = stones.flat_map(stone => stone)
+  match step {
+    :throw(pick, slip) => {
+      rings = stones[pick % stones.size].map(ring => slipped(ring, slip))
+      ("throw {model.names(rings)}", plain.throw(rings))
+    }
+    :join_marks(pick) => {
+      cells = stones[pick % stones.size].map(ring => ring.cell())
+      ("throw {cells.join(" ")}", plain.join_marks(cells))
+    }
+    :mark(pick, slip) => {
+      ring = slipped(bounces[pick % bounces.size], slip)
+      ("mark {ring.name()}", plain.mark([ring]))
+    }
+    :mark_all => ("mark {model.names(bounces)}", plain.mark(bounces))
+    :erase_mark(pick) => {
+      cell = bounces[pick % bounces.size].cell()
+      ("erase {cell}", plain.erase_mark(cell))
+    }
+    :erase_throw(number) => ("erase {number}", plain.erase_throw(number))
+    :hint => ("hint", plain.hint())
+    :look => ("look", plain.look())
+    :picture => ("picture", model.picture(bounces) + "The picture as it was at the start.\n")
+  }
+}
+
+fn expect_same_as_model(level: Level, number: u32, steps: [Step]) {
+  stones = ponds.generate(level, number).hidden.map(throw => throw.bounces.map(bounce => {
+    Ring { column: bounce.cell.column, row: bounce.cell.row, radius: bounce.radius }
+  }))
+
+  var plain = Model { hidden: stones.flat_map(stone => stone) }, typed = ""
+  var expected = "Read the Ripples: {level.name} pond {number}\n"
+    + "{stones.size} stones bounced {plain.hidden.size} times and sank. "
+    + "No ring's radius is above {level.max_radius}.\n"
+    + model.picture(plain.hidden)
+    + "Find the throws that made these ripples. Type help to learn how.\n"
+  for step in steps {
+    (line, answer) = take_step(edit plain, stones, step)
+    typed += "{line}\n"
+    expected += answer
+    if plain.is_won() { break }
+  }
+
+  expect run_command("--level {level.name} --pond {number}", input: typed)
+    == CommandResult { stdout: expected }
+}
+
+test "a game with every kind of step prints what the model does" with scenarios {
+  // Hard pond 42 has a stone of four bounces beside three of three.
+  with_game(() => expect_same_as_model(:hard, 42, [
+    :throw(0, :exact),
+    :throw(1, :too_wide),
+    :throw(2, :mirrored),
+    :throw(0, :too_narrow),
+    :hint,
+    :picture,
+    :join_marks(3),
+    :mark_all,
+    :hint,
+    :erase_throw(2),
+    :hint,
+    :erase_throw(3),
+    :erase_throw(2),
+    :hint,
+    :mark(4, :too_narrow),
+    :hint,
+    :join_marks(1),
+    :erase_mark(4),
+    :hint,
+    :erase_mark(4),
+    :look,
+    :throw(1, :exact),
+    :join_marks(2),
+    :join_marks(3),
+  ]))
+}
+
+test "any game prints what the model does" (level: Level, number: u32, steps: Steps)
+    with scenarios {
+  set_time_limit(120s)
+  with_game(() => expect_same_as_model(level, number, steps))
+}
+
+test "a sample ring of any radius is drawn as the model draws it" with scenarios {
+  with_game(() => {
+    opening = run_command("--pond 3").stdout
+    for radius in 1..=9 {
+      ring = model.picture([Ring { column: 11, row: 7, radius }])
+      expect run_command("--pond 3", input: "ring {radius}\n").stdout
+        == "{opening}{ring}The ring l8:{radius} alone.\n"
     }
   })
 }

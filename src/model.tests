@@ -1,0 +1,145 @@
+// A plain version of the game, written from README.md and NOTES.md, that says what the program
+// should print. It mustn't use the game's own modules, or a slip in one would be in both.
+
+pub data Ring { column: Int, row: Int, radius: Int }
+
+const letters = "abcdefghijklmnopqrstuvwx"
+
+pub fn Ring.cell(self) -> Text { "{letters[@column..@column + 1]}{@row + 1}" }
+
+pub fn Ring.name(self) -> Text { "{@cell()}:{@radius}" }
+
+pub fn names(rings: [Ring]) -> Text { rings.map(ring => ring.name()).join(" ") }
+
+fn height(rings: [Ring], column: Int, row: Int) -> Int {
+  rings.sum(ring => {
+    distance = F64((column - ring.column).pow(2) + (row - ring.row).pow(2)).sqrt().round()
+    if distance == F64(ring.radius) { 1 } else if distance == F64(ring.radius - 1) { -1 } else { 0 }
+  })
+}
+
+fn heights(added: [Ring], removed: [Ring]) -> List<Int> {
+  List.filled_by(24 * 16, i => height(added, i % 24, i / 24) - height(removed, i % 24, i / 24))
+}
+
+pub fn picture(added: [Ring], removed: [Ring] = []) -> Text {
+  symbols = heights(added, removed).map(level => {
+    sign = if level > 0 { "+" } else if level < 0 { "-" } else { "." }
+    if level.abs() > 1 { "{sign}{level.abs()}" } else { "{sign}" }
+  })
+
+  width = if symbols.any(symbol => symbol.size > 2) { 4 } else { 3 }
+  heading = letters.char_list().map(letter => "{letter}".pad_start(width)).join("")
+  rows = List.filled_by(16, row => {
+    label = "{row + 1}"
+    cells = symbols[24 * row..24 * (row + 1)].map(symbol => symbol.pad_start(width)).join("")
+    "{label.pad_start(2)}{cells}  {label}\n"
+  })
+
+  "\n  {heading}\n{rows.join("")}  {heading}\n\n"
+}
+
+// Each method that stands for a command returns all that the command prints.
+pub data Model {
+  hidden: List<Ring>,
+  thrown: List<List<Ring>> = [],
+  marks: List<Ring> = [],
+  ever_placed: List<Ring> = [],
+}
+
+fn ring_on(rings: [Ring], cell: Str) -> Ring? { rings.first_where(ring => ring.cell() == cell) }
+
+fn Model.thrown_rings(self) -> List<Ring> { @thrown.flat_map(rings => rings) }
+
+pub fn Model.is_won(self) -> Bool { heights(@hidden, @thrown_rings()).all(level => level == 0) }
+
+// `news` goes just under the picture.
+pub fn Model.look(self, news: Str = "") -> Text {
+  throws = List.filled_by(@thrown.size, i => "Throw {i + 1}: {names(@thrown[i])}\n").join("")
+  if @is_won() {
+    return "{picture([])}{throws}The pond is flat. You've read the ripples!\n"
+  }
+
+  placed = @thrown_rings() + @marks
+  widest_first = names(@marks.sorted_by(mark => -mark.radius))
+  marks = if @marks.is_empty() { "" } else { "Marks: {widest_first}\n" }
+  progress = match heights(@hidden, placed).count(level => level != 0) {
+    0 => "Every ripple is explained. To finish, join your marks into throws."
+    1 => "Unexplained: 1 cell."
+    cells => "Unexplained: {cells} cells."
+  }
+
+  "{picture(@hidden, placed)}{news}{throws}{marks}{progress}\n"
+}
+
+fn Model.make_room_for(edit self, ring: Ring) {
+  @marks.retain(mark => mark.cell() != ring.cell())
+  @ever_placed.push(ring)
+}
+
+pub fn Model.mark(edit self, rings: [Ring], news: Str = "") -> Text {
+  for ring in rings {
+    @make_room_for(ring)
+    @marks.push(ring)
+  }
+
+  @look(news)
+}
+
+// The cells have to be a legal path, since only the radii are judged.
+pub fn Model.throw(edit self, rings: [Ring]) -> Text {
+  for i in 1..rings.size {
+    if rings[i].radius >= rings[i - 1].radius {
+      return "The ring at {rings[i].cell()} has to be narrower than the one before.\n"
+    }
+  }
+
+  for ring in rings { @make_room_for(ring) }
+  @thrown.push(rings)
+  @look()
+}
+
+pub fn Model.join_marks(edit self, cells: [Text]) -> Text {
+  var rings = List<Ring>()
+  for cell in cells {
+    mark = ring_on(@marks, cell) else return "{cell} needs a radius, as in {cell}:3.\n"
+    rings.push(mark)
+  }
+
+  @throw(rings)
+}
+
+pub fn Model.erase_mark(edit self, cell: Str) -> Text {
+  at = @marks.find_where(mark => mark.cell() == cell)
+    else return "You have no mark at {cell}. To erase a throw, give its number.\n"
+  @marks.remove(at)
+  @look()
+}
+
+pub fn Model.erase_throw(edit self, number: Int) -> Text {
+  if @thrown.get(number - 1) is none { return "You have no throw {number}.\n" }
+  @thrown.remove(number - 1)
+  @look()
+}
+
+pub fn Model.hint(edit self) -> Text {
+  for ring in @hidden.sorted_by(each => -each.radius) {
+    if ring_on(@ever_placed, ring.cell()) is none {
+      return @mark([ring], "Hint: a stone bounced at {ring.name()}. It's marked for you.\n")
+    }
+  }
+
+  placed = @thrown_rings() + @marks
+  for ring in placed {
+    actual = ring_on(@hidden, ring.cell())
+      else return "Hint: no stone bounced under your ring {ring.name()}.\n"
+    if ring.radius > actual.radius { return "Hint: your ring {ring.name()} is too wide.\n" }
+    if ring.radius < actual.radius { return "Hint: your ring {ring.name()} is too narrow.\n" }
+  }
+
+  if @hidden.all(ring => placed.has(ring)) {
+    "Hint: you've found every bounce. Each belongs in exactly one throw.\n"
+  } else {
+    "Hint: look again at the cells where you erased a ring.\n"
+  }
+}
