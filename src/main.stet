@@ -1,4 +1,6 @@
 // Read the Ripples: work out where skipped stones bounced from a picture of their rings.
+must not panic
+
 import cli
 import io
 import unix { Terminal }

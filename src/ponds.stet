@@ -15,6 +15,7 @@ pub type Pond { pub readonly hidden: List<Throw>, pub readonly picture: Surface 
     @picture.at(cell) == throws.all_bounces(@hidden).sum(bounce => bounce.height_at(cell))
   }
   claim any cell: Cell { @picture.at(cell) != 0 }
+  claim @picture.is_within(1 << 60)  // So taking rings away from it can't overflow.
 
 // Returns none if the throws leave nothing to explain.
 pub fn Pond.of(hidden: [Throw]) -> Pond? {
@@ -54,6 +55,7 @@ fn falling_numbers(edit rng: Rng, count: Size, high: Size) -> List<Int> {
 // Returns none if the stone would leave the pond.
 fn try_throw(edit rng: Rng, level: Level, step: (Int, Int)) -> Throw? {
   proved require allows_heading(level, step.0, step.1)
+  proved require -2 <= step.0 <= 2, -2 <= step.1 <= 2, step != (0, 0)
 
   claim if result is some(throw) { suits(throw, level) }
 
@@ -74,6 +76,21 @@ fn try_throw(edit rng: Rng, level: Level, step: (Int, Int)) -> Throw? {
     steps = hops[..i].sum()
     cell = try Cell.of(column + steps * step.0, row + steps * step.1)
     bounces.push(Bounce { cell, radius })
+  }
+
+  prove every k in 2..bounces.size {
+    throws.can_follow(bounces[k - 2].cell, bounces[k - 1].cell, bounces[k].cell)
+  } by {
+    prove hops[..k].sum() == hops[..k - 1].sum() + hops[k - 1]
+    prove hops[..k - 1].sum() == hops[..k - 2].sum() + hops[k - 2]
+    throws.fewer_steps_can_follow(
+      bounces[k - 2].cell,
+      bounces[k - 1].cell,
+      bounces[k].cell,
+      step,
+      hops[k - 2],
+      hops[k - 1],
+    )
   }
 
   Throw.of(bounces) catch _ {

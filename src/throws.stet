@@ -10,7 +10,7 @@ spec fn is_same_way(x: Int, y: Int, other_x: Int, other_y: Int) -> Bool {
 
 // Whether a stone that hopped from `a` to `b` can land next on `c`: onward along the same line, and
 // by a shorter hop.
-spec fn can_follow(a: Cell, b: Cell, c: Cell) -> Bool {
+pub spec fn can_follow(a: Cell, b: Cell, c: Cell) -> Bool {
   (x, y) = (b.column - a.column, b.row - a.row)
   (next_x, next_y) = (c.column - b.column, c.row - b.row)
   is_same_way(x, y, next_x, next_y) and next_x * next_x + next_y * next_y < x * x + y * y
@@ -149,4 +149,20 @@ proof fn same_way_chains(a_x: Int, a_y: Int, b_x: Int, b_y: Int, c_x: Int, c_y: 
   require is_same_way(a_x, a_y, b_x, b_y), is_same_way(b_x, b_y, c_x, c_y)
 
   claim is_same_way(a_x, a_y, c_x, c_y)
+}
+
+// Two hops that are made of the same step are legal, if the second takes it fewer times.
+pub proof fn fewer_steps_can_follow(
+  a: Cell,
+  b: Cell,
+  c: Cell,
+  step: (Int, Int),
+  more: Int,
+  fewer: Int,
+) {
+  require step != (0, 0), 0 < fewer < more
+  require b.column - a.column == more * step.0, b.row - a.row == more * step.1
+  require c.column - b.column == fewer * step.0, c.row - b.row == fewer * step.1
+
+  claim can_follow(a, b, c)
 }

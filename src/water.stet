@@ -58,7 +58,14 @@ fn cell_at(index: Int) -> Cell {
 
 pub fn Surface.at(self, cell: Cell) -> Int { @heights[cell.row * width + cell.column] }
 
+pub fn Surface.is_within(self, limit: Int) -> Bool {
+  require limit >= 0
+
+  @heights.all(height => -limit <= height <= limit)
+}
+
 pub fn Surface.of(bounces: [Bounce]) -> Surface {
+  claim result.is_within(bounces.size)
   claim every cell: Cell {
     result.at(cell) == bounces.sum(bounce => bounce.height_at(cell))
   }
@@ -86,7 +93,11 @@ pub fn Surface.is_flat(self) -> Bool {
 pub fn all_cells() -> List<Cell> { List.filled_by(width * depth, i => cell_at(i)) }
 
 pub fn Surface.minus(self, other: Surface) -> Surface {
+  // This rules out overflow. A ring adds at most 1 to a height, and no list holds this many rings.
+  require @is_within(1 << 61), other.is_within(1 << 61)
+
   claim every cell: Cell { result.at(cell) == @at(cell) - other.at(cell) }
+  claim if @is_within(1 << 60) and other.is_within(1 << 60) { result.is_within(1 << 61) }
 
   Surface { heights: List.filled_by(width * depth, i => @heights[i] - other.heights[i]) }
 }
