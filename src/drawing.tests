@@ -43,3 +43,9 @@ test "color changes nothing but the color" (bounces: List<Bounce>) {
 
   expect stripped == draw(surface)
 }
+
+test "crests are warm, troughs are cool and flat water is dim" {
+  (rings, crest, trough) = each((1, "33m  +", "36m  -"), (2, "1;31m +2", "1;34m -2"))
+  cells = [crest, trough, crest, "2m  ."].map(cell => "\u{1b}[{cell}\u{1b}[0m").join("")
+  expect draw(Surface.of(List.filled(rings, corner)), :colored).contains("\n 1{cells}")
+}

@@ -12,6 +12,14 @@ test "a random pond names the number that plays it again" with scenarios {
   })
 }
 
+test "with no options, each run plays another easy pond" with scenarios {
+  with_game(() => {
+    openings = List.filled_by(3, _ => run_command("").stdout)
+    expect openings.all(opening => opening.starts_with("Read the Ripples: easy pond "))
+    expect Set.of(openings).size > 1
+  })
+}
+
 test "a wrong option is refused" with scenarios {
   with_game(() => {
     for arguments in ["--level absurd", "--pond -1", "--pond 4294967296", "extra"] {
@@ -57,6 +65,7 @@ test "the pond is colored only on a terminal that wants it" with scenarios {
       ("--pond 3", true, true),
       ("--pond 3", false, false),
       ("NO_COLOR=1 --pond 3", true, false),
+      ("NO_COLOR= --pond 3", true, true),
       ("TERM=dumb --pond 3", true, false),
     ] {
       game = start_command(arguments, has_terminal: has_terminal)

@@ -167,6 +167,13 @@ test "no line crashes the game" (verb: commands.Verb, rest: Text) {
   expect respond(edit game, rest).outcome != :won
 }
 
+test "the help lists every command, and the game goes on" {
+  var game = sample_game()
+  reply = respond(edit game, "help")
+  expect reply.outcome == :continues
+  for verb in commands.Verb.all { expect reply.text.contains("\n  {verb.name} ") }
+}
+
 test "the help fits an 80-column terminal" {
   var game = sample_game()
   expect respond(edit game, "help").text.lines().all(line => line.size < 80)

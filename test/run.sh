@@ -16,3 +16,9 @@ done
 "$PROGRAM" --pond 1 < long > out
 grep -qx 'Marks: a1:3' out
 grep -q '^These throws made the picture' out
+
+# Input that can't be read, such as a folder, is reported and exits with 1.
+status=0
+"$PROGRAM" --pond 1 < . > out 2> errors || status=$?
+[ $status -eq 1 ] || { echo "unreadable input exited with $status"; exit 1; }
+grep -q '^ripples: ' errors
