@@ -20,3 +20,28 @@ test "a line that makes no sense is refused" {
   expect parse("throw c3:5 z3:1") fails notation.Typo.not_a_cell("z3")
   expect parse(each("throw", "erase", "erase 1 2", "ring", "quit now")) fails Mistake.misused(_)
 }
+
+test "a mark reads back as it was written" (first: Bounce, rest: List<Bounce>) {
+  for copies in [1, 500] {
+    bounces = List.filled(copies, first) + rest
+    expect parse("mark {notation.bounce_names(bounces)}") == Command.mark(bounces)
+  }
+}
+
+test "a throw reads back as it was written" (first: Landing, rest: List<Landing>) {
+  for copies in [1, 500] {
+    landings = List.filled(copies, first) + rest
+    words = landings.map(landing => {
+      cell = notation.cell_name(landing.cell)
+      if landing.radius is some(radius) { "{cell}:{radius}" } else { cell }
+    })
+
+    expect parse("throw {words.join(" ")}") == Command.throw(landings)
+  }
+}
+
+test "an erasure or a ring reads back as it was written" (cell: Cell, number: Size, size: Radius) {
+  expect parse("erase {notation.cell_name(cell)}") == Command.erase_mark(cell)
+  expect parse("erase {number}") == Command.erase_throw(number)
+  expect parse("ring {size}") == Command.ring(size)
+}

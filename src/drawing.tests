@@ -15,6 +15,18 @@ test "the cells widen for heights of two digits" {
   expect draw(Surface.of(List.filled(12, corner))).contains("\n 1 +12 -12 +12   .   .")
 }
 
+test "the columns line up wherever the one widest height is" {
+  cell = Cell { column: each(0, 11, 23), row: each(0, 7, 15) }
+
+  // The wider rings' troughs cancel half of the crest, which leaves two digits only in the middle.
+  rings = List.filled(10, Bounce { cell, radius: 1 }) + List.filled(5, Bounce { cell, radius: 2 })
+  picture = draw(Surface.of(rings))
+  expect picture.starts_with("     a   b   c")
+  for row in 1..=water.depth {
+    expect picture.lines()[row][2 + 4 * water.width..] == "  {row}"
+  }
+}
+
 test "every height reads back from the drawing" (bounces: List<Bounce>) {
   surface = Surface.of(bounces)
   picture = draw(surface)
