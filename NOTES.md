@@ -16,6 +16,7 @@
 4. Every pond can be won, and none is won before I start.
 5. A hint never reveals a bounce that I've already found, and never lies.
 6. A line that's refused changes nothing.
+7. A level and a number give the same pond in every release, so that I can pass them on.
 
 ## Other rules that a player would notice
 - The pond is 24 cells by 16. Every bounce is on it, and a radius is from 1 to 9.

@@ -36,20 +36,37 @@ first. `erase p10` takes back a mark, and `erase 1` a throw. `help` lists the ot
 is colored on a terminal, unless NO_COLOR is set.
 
 ## What's proved
+The proofs begin once your line has been read as a command. They end at the heights, hint or foul that
+answers it, before that's turned into text.
+
 - Each height of the picture is the exact sum of the hidden rings. Each height of the leftover pond is
   that, less the rings of your throws and marks.
-- A list of bounces is accepted as a throw exactly when it's legal. No stone, hidden or yours, curves or
-  doubles back, and each of its rings is wider than all of its later ones.
+- The opening and `picture` show the picture, a move or `look` shows the leftover pond, and `ring` shows
+  one ring of the radius that you asked for.
+- A list of bounces is accepted as a throw exactly when it's legal, and a foul that's named is really
+  there. No stone, hidden or yours, curves or doubles back, and each of its rings is wider than all of
+  its later ones.
+- A throw or a mark adds just the rings that it names, in place of any marks on their cells. An erasure
+  takes back just the throw or mark that it names. Apart from that, only a hint that marks its bounce and
+  a win that clears the marks change your rings.
+- A command is refused only for an illegal throw, a missing radius or nothing to erase. A line that's
+  refused changes nothing in the game.
 - You win exactly when your throws reproduce the picture, whether or not they're the hidden ones.
 - A pond's hidden throws win it, and no pond is won without a throw.
-- A hint never reveals a bounce on a cell where you've had a ring, or one that was hinted before. It
-  reveals a real bounce if any other is left, and what it finds wrong with your rings is true.
-- A line that's refused changes nothing in the game.
+- A cell counts as found exactly when you or a hint have put a ring on it. A hint never reveals a bounce
+  on such a cell, and reveals the widest of the others if any is left. If none is, it points out a wrong
+  ring if you have one, and what it says of your rings is true.
+- A pond has its level's number of stones, and keeps to its level's bounces, radii and directions. No two
+  hidden bounces share a cell, since the search checks that of every pond and tries again.
+- The program never panics, whatever you type. That doesn't cover running out of memory, or output that
+  can't be written.
 
 ## What's only tested
-- Reading your lines, drawing the heights, wording the hints and the other messages, and showing the
-  right picture for each command.
-- That a mark or an erasure changes just the rings that it names.
-- That the search for a pond ends, and that the pond suits its level. Five ponds of each level are
-  solved from the picture alone.
-- That no line crashes the game. Indexes and arithmetic that aren't proved safe are checked at run time.
+- Reading your lines, drawing and coloring the heights, the wording of every message, and the counts in
+  the opening and under the pond. Generated games are played through the whole program, and all that it
+  prints is compared with a plain model's output (src/model.tests).
+- That every line is answered, that the game stops when it's over, the options and the exit codes.
+- That a number always gives the same pond. Ponds 0 to 500 and 4294967295 of each level are held to their
+  throws.
+- That the search for a pond ends, that each stone's ripples meet another's, and that about half of each
+  ring shows. Five ponds of each level are solved from the picture alone.
