@@ -104,6 +104,20 @@ test "with nothing left to reveal, a hint points at the player's mistake" {
   expect respond(edit game, "hint") == Reply { text }
 }
 
+test "with nothing left to reveal, a hint points at a ring that was placed twice" {
+  lines = each(
+    "throw p10 j10 h10;throw p10:3 j10:2 h10:1",
+    "throw p10 j10 h10;mark p10:3",
+    "throw p10 j10 h10;mark p10:3;erase u7",
+  )
+
+  var game = sample_game()
+  _ = respond(edit game, "mark p10:3 j10:2 h10:1 u7:3 u13:2 u16:1")
+  for line in lines.split(';') { expect respond(edit game, line).outcome == :continues }
+  expect respond(edit game, "hint")
+    == Reply { text: "Hint: your ring p10:3 is on the pond more than once." }
+}
+
 table Spot | cell: Str {
   first    | "p10"
   second   | "j10"
