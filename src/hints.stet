@@ -27,7 +27,6 @@ spec fn is_true(hint: Hint, game: Game) -> Bool {
 }
 
 // A true hint could still pass over a wider bounce, fault a right ring or overlook a wrong one.
-// one.
 spec fn is_most_useful(hint: Hint, game: Game) -> Bool {
   hidden = throws.all_bounces(game.pond.hidden)
   placed = throws.all_bounces(game.thrown) + game.marks
@@ -36,7 +35,9 @@ spec fn is_most_useful(hint: Hint, game: Game) -> Bool {
       game.tried.has(other.cell) or other.radius <= given.radius
     }
     :stray(ring) | :too_wide(ring) | :too_narrow(ring) => not hidden.has(ring)
-    :taken_back | :all_found => every ring in placed { hidden.has(ring) }
+    :taken_back | :all_found => every ring: Bounce {
+      placed.count_of(ring) <= hidden.count_of(ring)
+    }
   }
 }
 
@@ -52,6 +53,13 @@ pub fn choose(game: Game) -> Hint {
     (every mark in game.marks { mark.cell != bounce.cell }) and every throw in game.thrown {
       every own in throw.bounces { own.cell != bounce.cell }
     }
+  }
+
+  // Nor is a player told that all is found while ripples are left. Every generated pond has its
+  // bounces on different cells.
+  claim if result is :all_found
+      and throws.all_bounces(game.pond.hidden).all_distinct(bounce => bounce.cell) {
+    game.leftover().is_flat()
   }
 
   hidden = throws.all_bounces(game.pond.hidden)
