@@ -31,7 +31,8 @@
 - The opening gives the number of stones and bounces, and the level's largest radius.
 - A cell holds one mark, which gives way to a new mark or a throw on that cell. Erasing the throw
   doesn't bring it back. Marks never win, and any that are left over are cleared by the win.
-- A hint marks the widest bounce that hasn't been found. When there's none, it points out a wrong ring,
-  says to look again at erased ones, or says that all are found. Hints are free.
+- A hint marks the widest bounce that hasn't been found. When there's none, it points out a ring
+  that's misplaced or of the wrong size, then one that's on the pond more than once, as a throw or a
+  mark. Failing those, it says to look again at erased ones, or that all are found. Hints are free.
 - A run plays one pond, and saves nothing. A win, `giveup`, `quit` and the end of the input all exit
   with 0, unreadable input with 1, and a wrong option with 2.

@@ -1,13 +1,14 @@
 // Chooses what to tell a player who asks for help.
 import ./games { Game }
 import ./throws
-import ./water { Bounce }
+import ./water { Bounce, Cell }
 
 pub type Hint =
   | bounce(Bounce)  // A hidden bounce, on a cell that the player has never tried.
-  | stray(Bounce)   // This case and the next two hold a wrong ring of the player's.
+  | stray(Bounce)   // This case and the next three hold a wrong ring of the player's.
   | too_wide(Bounce)
   | too_narrow(Bounce)
+  | repeated(Bounce)
   | taken_back  // The bounces that are missing are all on cells that were tried and erased.
   | all_found
 
@@ -21,6 +22,7 @@ spec fn is_true(hint: Hint, game: Game) -> Bool {
       and any bounce in hidden { bounce.cell == ring.cell and bounce.radius < ring.radius }
     :too_narrow(ring) => placed.has(ring)
       and any bounce in hidden { bounce.cell == ring.cell and bounce.radius > ring.radius }
+    :repeated(ring) => placed.count_of(ring) > 1
     :taken_back => any bounce in hidden { game.tried.has(bounce.cell) and not placed.has(bounce) }
     :all_found => every bounce in hidden { placed.has(bounce) }
   }
@@ -35,10 +37,17 @@ spec fn is_most_useful(hint: Hint, game: Game) -> Bool {
       game.tried.has(other.cell) or other.radius <= given.radius
     }
     :stray(ring) | :too_wide(ring) | :too_narrow(ring) => not hidden.has(ring)
+    :repeated(ring) => hidden.has(ring) and placed.count_of(ring) > hidden.count_of(ring)
     :taken_back | :all_found => every ring: Bounce {
       placed.count_of(ring) <= hidden.count_of(ring)
     }
   }
+}
+
+fn copies(rings: [Bounce], ring: Bounce) -> Size {
+  claim result == rings.count_of(ring)
+
+  rings.count(each => each == ring)
 }
 
 pub fn choose(game: Game) -> Hint {
@@ -74,5 +83,42 @@ pub fn choose(game: Game) -> Hint {
     return if wrong.radius > actual.radius { :too_wide(wrong) } else { :too_narrow(wrong) }
   }
 
-  if hidden.all(bounce => placed.has(bounce)) { :all_found } else { :taken_back }
+  surplus = placed.first_where(ring => copies(placed, ring) > copies(hidden, ring))
+  if surplus is some(ring) { return :repeated(ring) }
+
+  if not hidden.all(bounce => placed.has(bounce)) { return :taken_back }
+
+  prove if hidden.all_distinct(bounce => bounce.cell) { is_permutation(placed, hidden) } by {
+    prove every ring: Bounce { placed.count_of(ring) == hidden.count_of(ring) } by {
+      distinct_rings_occur_once(hidden, ring)
+      count_of_positive(placed, ring)
+      count_of_positive(hidden, ring)
+    }
+  }
+
+  proof if is_permutation(placed, hidden) { hidden_rings_leave_it_flat(game) }
+  :all_found
+}
+
+proof fn distinct_rings_occur_once(rings: [Bounce], ring: Bounce) {
+  require rings.all_distinct(bounce => bounce.cell)
+
+  claim rings.count_of(ring) <= 1
+
+  if rings.size > 0 { distinct_rings_occur_once(rings[..rings.size - 1], ring) }
+}
+
+proof fn hidden_rings_leave_it_flat(game: Game) {
+  require is_permutation(
+    throws.all_bounces(game.thrown) + game.marks,
+    throws.all_bounces(game.pond.hidden),
+  )
+
+  claim game.leftover().is_flat()
+
+  (hidden, thrown) = (throws.all_bounces(game.pond.hidden), throws.all_bounces(game.thrown))
+  prove every cell: Cell { game.leftover().at(cell) == 0 } by {
+    permutation_sum(thrown + game.marks, hidden, bounce => bounce.height_at(cell))
+    sum_join(thrown, game.marks, bounce => bounce.height_at(cell))
+  }
 }

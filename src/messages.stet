@@ -70,6 +70,7 @@ pub fn hint(given: Hint) -> Text {
     :stray(ring) => "no stone bounced under your ring {bounce_name(ring)}."
     :too_wide(ring) => "your ring {bounce_name(ring)} is too wide."
     :too_narrow(ring) => "your ring {bounce_name(ring)} is too narrow."
+    :repeated(ring) => "your ring {bounce_name(ring)} is on the pond more than once."
     :taken_back => "look again at the cells where you erased a ring."
     :all_found => "you've found every bounce. Each belongs in exactly one throw."
   }

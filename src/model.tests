@@ -137,6 +137,12 @@ pub fn Model.hint(edit self) -> Text {
     if ring.radius < actual.radius { return "Hint: your ring {ring.name()} is too narrow.\n" }
   }
 
+  for at, ring in placed {
+    if placed[at + 1..].has(ring) {
+      return "Hint: your ring {ring.name()} is on the pond more than once.\n"
+    }
+  }
+
   if @hidden.all(ring => placed.has(ring)) {
     "Hint: you've found every bounce. Each belongs in exactly one throw.\n"
   } else {
