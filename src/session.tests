@@ -47,6 +47,15 @@ test "marks explain ripples, but only throws win" {
   expect respond(edit game, "throw u7 u13 u16").outcome == :won
 }
 
+test "a player whose last mark belongs on a throw is told to erase that throw" {
+  var game = game_hiding(["s7:6 s11:3 s14:2 s15:1"])
+  _ = respond(edit game, "throw s7:6 s11:3 s14:2")
+  expect respond(edit game, "mark s15:1").text
+    == "Throw 1: s7:6 s11:3 s14:2\nMarks: s15:1\n"
+      + "Every ripple is explained. To finish, join your marks into throws.\n"
+      + "If a mark belongs in one of your throws, erase that throw and make it again."
+}
+
 test "a mark gives way to a new mark or a throw on its cell" {
   var game = sample_game()
   _ = respond(edit game, "mark u7:5 a1:1")
