@@ -56,6 +56,42 @@ test "a player whose last mark belongs on a throw is told to erase that throw" {
       + "If a mark belongs in one of your throws, erase that throw and make it again."
 }
 
+// How much of a stone the player has thrown. The rest of it is marked.
+type Portion = nothing | all_but_first | all_but_last | whole
+
+test "once every ripple is explained, doing as the game says wins" (
+  level: ponds.Level,
+  number: u32,
+  portions: [Portion; 4],
+) {
+  pond = ponds.generate(level, number)
+  var game = Game.new(pond)
+  _ = respond(edit game, "mark {notation.bounce_names(throws.all_bounces(pond.hidden))}")
+  for i, stone in pond.hidden {
+    bounces = match portions[i] {
+      :nothing => continue
+      :all_but_first => stone.bounces[1..]
+      :all_but_last => stone.bounces[..stone.bounces.size - 1]
+      :whole => stone.bounces[..]
+    }
+
+    if bounces.size >= 3 {
+      _ = respond(edit game, "throw {notation.bounce_names(bounces)}")
+    }
+  }
+
+  // The player only erases a throw if they're told that they may have to.
+  may_erase = respond(edit game, "look").text.contains("erase that throw")
+  for stone in pond.hidden {
+    if stone.bounces.all(bounce => not game.marks.has(bounce)) { continue }
+    begun = game.thrown.find_where(throw => stone.bounces.has(throw.bounces[0]))
+    if may_erase and begun is some(at) { _ = respond(edit game, "erase {at + 1}") }
+    _ = respond(edit game, "throw {notation.bounce_names(stone.bounces)}")
+  }
+
+  expect game.is_won()
+}
+
 test "a mark gives way to a new mark or a throw on its cell" {
   var game = sample_game()
   _ = respond(edit game, "mark u7:5 a1:1")
