@@ -31,6 +31,8 @@
 - The opening gives the number of stones and bounces, and the level's largest radius.
 - A cell holds one mark, which gives way to a new mark or a throw on that cell. Erasing the throw
   doesn't bring it back. Marks never win, and any that are left over are cleared by the win.
+- A throw can't be lengthened, only erased and made again. The game says so whenever throws and marks
+  together explain every ripple, whether or not that's needed, so that it gives nothing away.
 - A hint marks the widest bounce that hasn't been found. When there's none, it points out a ring
   that's misplaced or of the wrong size, then one that's on the pond more than once, as a throw or a
   mark. Failing those, it says to look again at erased ones, or that all are found. Hints are free.

@@ -44,10 +44,16 @@ fn numbered(thrown: [Throw]) -> List<Text> {
   List.filled_by(thrown.size, i => "Throw {i + 1}: {bounce_names(thrown[i].bounces)}")
 }
 
+const join_marks = "Every ripple is explained. To finish, join your marks into throws."
+
+// Part of a stone's path can be a legal throw, and then the rest may be too short to make another.
+const redo_throw = "If a mark belongs in one of your throws, erase that throw and make it again."
+
 fn progress(game: Game) -> Text {
   if game.is_won() { return "The pond is flat. You've read the ripples!" }
   match game.leftover().rippled_cells() {
-    0 => "Every ripple is explained. To finish, join your marks into throws."
+    0 if game.thrown.is_empty() => join_marks
+    0 => "{join_marks}\n{redo_throw}"
     cells => "Unexplained: {cells.with_noun("cell")}."
   }
 }

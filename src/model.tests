@@ -64,7 +64,9 @@ pub fn Model.look(self, news: Str = "") -> Text {
   widest_first = names(@marks.sorted_by(mark => -mark.radius))
   marks = if @marks.is_empty() { "" } else { "Marks: {widest_first}\n" }
   progress = match heights(@hidden, placed).count(level => level != 0) {
-    0 => "Every ripple is explained. To finish, join your marks into throws."
+    0 if @thrown.is_empty() => "Every ripple is explained. To finish, join your marks into throws."
+    0 => "Every ripple is explained. To finish, join your marks into throws.\n"
+      + "If a mark belongs in one of your throws, erase that throw and make it again."
     1 => "Unexplained: 1 cell."
     cells => "Unexplained: {cells} cells."
   }
