@@ -42,7 +42,7 @@ answers it, before that's turned into text.
 - Each height of the picture is the exact sum of the hidden rings. Each height of the leftover pond is
   that, less the rings of your throws and marks.
 - The opening and `picture` show the picture, a move or `look` shows the leftover pond, and `ring` shows
-  one ring of the radius that you asked for.
+  one ring of the radius that you asked for. Every line is played on the pond that you asked for.
 - A list of bounces is accepted as a throw exactly when it's legal, and a foul that's named is really
   there. No stone, hidden or yours, curves or doubles back, and each of its rings is wider than all of
   its later ones.
@@ -55,7 +55,8 @@ answers it, before that's turned into text.
 - A pond's hidden throws win it, and no pond is won without a throw.
 - A cell counts as found exactly when you or a hint have put a ring on it. A hint never reveals a bounce
   on such a cell, and reveals the widest of the others if any is left. If none is, it points out a wrong
-  ring if you have one, and what it says of your rings is true.
+  ring if you have one, which may be a second copy of a right one. What it says of your rings is true,
+  and it says that all are found only when the leftover pond is flat.
 - A pond has its level's number of stones, and keeps to its level's bounces, radii and directions. No two
   hidden bounces share a cell, since the search checks that of every pond and tries again.
 - The program never panics, whatever you type. That doesn't cover running out of memory, or output that
@@ -65,7 +66,9 @@ answers it, before that's turned into text.
 - Reading your lines, drawing and coloring the heights, the wording of every message, and the counts in
   the opening and under the pond. Generated games are played through the whole program, and all that it
   prints is compared with a plain model's output (src/model.tests).
-- That every line is answered, that the game stops when it's over, the options and the exit codes.
+- That every line is answered, that your rings and found cells carry over from one line to the next,
+  that the game stops when it's over, the options and the exit codes.
+- That the advice on how to finish can be followed.
 - That a number always gives the same pond. Ponds 0 to 500 and 4294967295 of each level are held to their
   throws.
 - That the search for a pond ends, that each stone's ripples meet another's, and that about half of each

@@ -48,6 +48,13 @@ fn play(level: Level, number: u32) {
     }
   }
 
+  // Every line is played on the pond that was asked for.
+  claim before session.respond(current, _) {
+    any ponds.generate(chosen_level, chosen_number) returned pond {
+      (chosen_level, chosen_number) == (level, number) and current.pond == pond
+    }
+  }
+
   var game = Game.new(ponds.generate(level, number)), input = io.stdin()
   Console.print(messages.opening(level, number, game.pond))
   show(Reply { picture: game.pond.picture, text: messages.first_advice })

@@ -121,6 +121,16 @@ fn carry_out(edit game: Game, command: Command) -> Reply {
 }
 
 pub fn respond(edit game: Game, line: Str) -> Reply {
+  // The hint or foul that's put into words is the one that was worked out for this line.
+  claim before messages.hint(given) { given == hints.choose(old game) }
+  claim before messages.foul(foul) {
+    any Throw.of(bounces) failed found {
+      found == foul
+        and (commands.parse(line) catch _ { none }) is some(:throw(landings))
+        and are_as_typed(bounces, landings, (old game).marks)
+    }
+  }
+
   claim if (commands.parse(line) catch _ { none }) is some(command) {
     if can_obey(old game, command) {
       result.outcome != :refused
