@@ -5,13 +5,20 @@
   passed off as throws, and straight lines and shorter hops would never matter. So a throw needs three.
 - **Are "earlier bounces" compared across stones?** The picture doesn't say which stone was thrown
   first, so rings are only compared along one stone's path.
-- **When has a bounce been "found"?** The widest reading is taken: once the player has put a ring on
-  its cell, even one of the wrong size, and even if they took it back later.
+- **When has a bounce been "found"?** Once the player has put a ring on its cell, even one of the
+  wrong size, and even if they took it back later. That has a cost at each end, seen on easy pond 3:
+  - After `mark p10:9` and `erase p10`, no hint ever reveals p10:3. The alternative is to count only
+    a ring of the right size.
+  - A refused line finds nothing (rule 6), so after `throw p10:3 j10:2`, which is too short, a hint
+    reveals p10:3. The alternative is to count the cells of a refused throw too.
+- **Should the game stop as soon as its output can't be written?** On a full disk it goes on reading
+  lines, and only reports the loss when the game or the input ends.
 
 ## Rules that must always hold
 1. Every height that I'm shown is the exact sum of the rings that pass through that cell.
 2. Every stone, hidden or mine, travels straight, with each hop shorter and each ring narrower than
-   the one before. No throw that does so is refused.
+   the one before. No throw that does so is refused, if it has three or more bounces, all on the pond
+   and with a radius from 1 to 9.
 3. I win exactly when my throws reproduce the picture, whether or not they're the hidden ones.
 4. Every pond can be won, and none is won before I start.
 5. A hint never reveals a bounce that I've already found, and never lies.
@@ -37,4 +44,4 @@
   that's misplaced or of the wrong size, then one that's on the pond more than once, as a throw or a
   mark. Failing those, it says to look again at erased ones, or that all are found. Hints are free.
 - A run plays one pond, and saves nothing. A win, `giveup`, `quit` and the end of the input all exit
-  with 0, unreadable input with 1, and a wrong option with 2.
+  with 0, unreadable input with 1, a wrong option with 2, lost output with 101 and a closed pipe with 141.

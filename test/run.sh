@@ -22,3 +22,15 @@ status=0
 "$PROGRAM" --pond 1 < . > out 2> errors || status=$?
 [ $status -eq 1 ] || { echo "unreadable input exited with $status"; exit 1; }
 grep -q '^ripples: ' errors
+
+# So is output that can't be written, which exits with 101.
+status=0
+echo giveup | "$PROGRAM" --pond 1 >&- 2> errors || status=$?
+[ $status -eq 101 ] || { echo "lost output exited with $status"; exit 1; }
+grep -q 'standard output' errors
+
+# A reader that goes away ends the game quietly. The answers are far more than a pipe can hold.
+yes look | head -n 2000 > looks
+{ "$PROGRAM" --pond 1 < looks 2> errors || echo $? > status; } | head -n 1 > out
+[ "$(cat status)" = 141 ] || { echo "a closed pipe didn't exit with 141"; exit 1; }
+[ ! -s errors ]
