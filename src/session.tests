@@ -134,6 +134,15 @@ test "a hint skips a bounce that was found in any way" {
   expect respond(edit game, "hint").text.starts_with("Hint: a stone bounced at u7:3.")
 }
 
+test "a ring of the wrong size that was erased doesn't keep its bounce from being revealed" {
+  lines = each("mark p10:4;erase p10", "mark p10:2;erase p10", "throw p10:4 p14:2 p15:1;erase 1")
+
+  var game = sample_game()
+  for line in lines.split(';') { expect respond(edit game, line).outcome == :continues }
+  expect respond(edit game, "hint").text
+    == "Hint: a stone bounced at p10:3. It's marked for you.\nMarks: p10:3\nUnexplained: 70 cells."
+}
+
 test "with nothing left to reveal, a hint points at the player's mistake" {
   (line, text) = each(
     ("mark a1:2", "Hint: no stone bounced under your ring a1:2."),
