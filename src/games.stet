@@ -71,6 +71,15 @@ spec fn throws_after(thrown: [Throw], move: Move) -> [Throw] {
   }
 }
 
+// Whether the move gives both the ring's cell and its radius.
+pub spec fn names(move: Move, ring: Bounce) -> Bool {
+  match move {
+    :throw(throw) => throw.bounces.has(ring)
+    :mark(bounces) => bounces.has(ring)
+    :erase_throw(_) | :erase_mark(_) => false
+  }
+}
+
 spec fn puts_ring_on(move: Move, cell: Cell) -> Bool {
   match move {
     :throw(throw) => is_on(throw.bounces, cell)

@@ -1,5 +1,5 @@
 // Chooses what to tell a player who asks for help.
-import ./games { Game }
+import ./games { Game, Move, is_on, leads_to, names }
 import ./throws
 import ./water { Bounce, Cell }
 
@@ -98,6 +98,40 @@ pub fn choose(game: Game) -> Hint {
 
   proof if is_permutation(placed, hidden) { hidden_rings_leave_it_flat(game) }
   :all_found
+}
+
+// Whether these are a game's states from its start, with the moves that led from each to the next.
+// A hint that reveals a bounce is a move too, since it marks it.
+spec fn is_history(states: [Game], moves: [Move]) -> Bool {
+  states.size == moves.size + 1
+    and states[0] == Game.new(states[0].pond)
+    and every i in 0..moves.size { leads_to(states[i], moves[i], states[i + 1]) }
+}
+
+// This goes by the moves that were made, and not by what the game remembers of them.
+pub proof fn only_naming_a_bounce_finds_it(states: [Game], moves: [Move], bounce: Bounce) {
+  require is_history(states, moves)
+
+  spec game = states[moves.size]
+  spec hidden = throws.all_bounces(game.pond.hidden)
+  spec was_named = any move in moves { names(move, bounce) }
+
+  // No hint is spent on a bounce that was ever named, whatever became of that ring.
+  claim if was_named { choose(game) != :bounce(bounce) }
+
+  // No wrong ring that's gone from the pond keeps a bounce from having its turn.
+  claim if hidden.has(bounce)
+      and not was_named
+      and not is_on(throws.all_bounces(game.thrown) + game.marks, bounce.cell) {
+    choose(game) is :bounce(given) and given.radius >= bounce.radius
+  }
+
+  // Nobody is sent to look again for a bounce that they never had.
+  claim if hidden.has(bounce)
+      and hidden.all_distinct(each => each.cell)
+      and choose(game) is :taken_back | :all_found {
+    was_named
+  }
 }
 
 proof fn distinct_rings_occur_once(rings: [Bounce], ring: Bounce) {

@@ -125,13 +125,13 @@ pub fn Model.erase_throw(edit self, number: Int) -> Text {
 }
 
 pub fn Model.hint(edit self) -> Text {
+  placed = @thrown_rings() + @marks
   for ring in @hidden.sorted_by(each => -each.radius) {
-    if ring_on(@ever_placed, ring.cell()) is none {
+    if not @ever_placed.has(ring) and ring_on(placed, ring.cell()) is none {
       return @mark([ring], "Hint: a stone bounced at {ring.name()}. It's marked for you.\n")
     }
   }
 
-  placed = @thrown_rings() + @marks
   for ring in placed {
     actual = ring_on(@hidden, ring.cell())
       else return "Hint: no stone bounced under your ring {ring.name()}.\n"

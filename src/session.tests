@@ -208,6 +208,64 @@ test "no hint names a bounce on a cell that was typed or hinted before" (steps: 
   }
 }
 
+// A guess is about a hidden bounce or stone, and is erased at once.
+type Pick = Int where 0 <= it < 16
+type Widening = Int where 0 <= it <= 3
+type Guesses = List<Guess> where it.size <= 24
+
+type Guess =
+  | mark(bounce: Pick, water.Radius)
+  | mark_twice(bounce: Pick, first: water.Radius, second: water.Radius)
+  | throw(stone: Pick, Widening)
+
+// Returns the rings that the guess named.
+fn guess_and_erase(edit game: Game, guess: Guess) -> List<Bounce> {
+  stones = copy game.pond.hidden
+  hidden = throws.all_bounces(stones)
+  rings: List<Bounce> = match guess {
+    :mark(pick, radius) => [Bounce { ..hidden[pick % hidden.size], radius }]
+    :mark_twice(pick, first, second) =>
+      [first, second].map(radius => Bounce { ..hidden[pick % hidden.size], radius })
+    :throw(pick, widening) => stones[pick % stones.size].bounces.map(bounce => Bounce {
+      ..bounce,
+      radius: bounce.radius + widening,
+    })
+  }
+
+  (verb, target) = if guess is :throw(_, _) {
+    ("throw", "1")
+  } else {
+    ("mark", notation.cell_name(rings[0].cell))
+  }
+
+  expect respond(edit game, "{verb} {notation.bounce_names(rings)}").outcome == :continues
+  expect respond(edit game, "erase {target}").outcome == :continues
+  rings
+}
+
+test "whatever was tried and erased, hints reveal just the bounces that were never named" (
+  level: ponds.Level,
+  number: u32,
+  guesses: Guesses,
+) {
+  var game = Game.new(ponds.generate(level, number)), named = List<Bounce>()
+  for guess in guesses { named.append(guess_and_erase(edit game, guess)) }
+
+  hidden = throws.all_bounces(game.pond.hidden)
+  unfound = hidden.filter(bounce => not named.has(bounce))
+  for bounce in unfound.sorted_by(each => -each.radius) {
+    expect respond(edit game, "hint").text
+      .starts_with("Hint: a stone bounced at {notation.bounce_name(bounce)}.")
+  }
+
+  expect respond(edit game, "hint").text
+    == if unfound == hidden {
+      "Hint: you've found every bounce. Each belongs in exactly one throw."
+    } else {
+      "Hint: look again at the cells where you erased a ring."
+    }
+}
+
 test "a refusal says what was wrong" {
   (line, text) = each(
     ("throw a1:3 d1:2", "A throw needs at least 3 bounces."),
