@@ -5,12 +5,8 @@
   passed off as throws, and straight lines and shorter hops would never matter. So a throw needs three.
 - **Are "earlier bounces" compared across stones?** The picture doesn't say which stone was thrown
   first, so rings are only compared along one stone's path.
-- **When has a bounce been "found"?** Once the player has put a ring on its cell, even one of the
-  wrong size, and even if they took it back later. That has a cost at each end, seen on easy pond 3:
-  - After `mark p10:9` and `erase p10`, no hint ever reveals p10:3. The alternative is to count only
-    a ring of the right size.
-  - A refused line finds nothing (rule 6), so after `throw p10:3 j10:2`, which is too short, a hint
-    reveals p10:3. The alternative is to count the cells of a refused throw too.
+- **Does a refused throw find its bounces?** A refused line finds nothing (rule 6), so on easy pond 3,
+  after `throw p10:3 j10:2`, which is too short, a hint reveals p10:3.
 - **Should the game stop as soon as its output can't be written?** On a full disk it goes on reading
   lines, and only reports the loss when the game or the input ends.
 
@@ -24,6 +20,8 @@
 5. A hint never reveals a bounce that I've already found, and never lies.
 6. A line that's refused changes nothing.
 7. A level and a number give the same pond in every release, so that I can pass them on.
+8. However many wrong rings I've tried and erased, hints can still reveal every bounce that I haven't
+   found.
 
 ## Other rules that a player would notice
 - The pond is 24 cells by 16. Every bounce is on it, and a radius is from 1 to 9.
@@ -40,8 +38,14 @@
   doesn't bring it back. Marks never win, and any that are left over are cleared by the win.
 - A throw can't be lengthened, only erased and made again. The game says so whenever throws and marks
   together explain every ripple, whether or not that's needed, so that it gives nothing away.
-- A hint marks the widest bounce that hasn't been found. When there's none, it points out a ring
-  that's misplaced or of the wrong size, then one that's on the pond more than once, as a throw or a
-  mark. Failing those, it says to look again at erased ones, or that all are found. Hints are free.
+- A bounce is found once an accepted `mark`, an accepted `throw` or a hint has named both its cell and
+  its radius. It stays found if that ring is erased or replaced, even on the same line, as in
+  `mark p10:3 p10:4`. A ring of another radius finds nothing, and undoes nothing that was found.
+- A hint marks the widest bounce that isn't found and has none of the player's rings on its cell, so it
+  never replaces a mark. Of equally wide ones, it takes the first that `giveup` would list.
+- When there's no such bounce, a hint points out a ring that's misplaced or of the wrong size, then one
+  that's on the pond more than once, as a throw or a mark. Failing those, every bounce has been found,
+  and it says to look again at erased rings if one is missing, or else that all are found. Hints are
+  free.
 - A run plays one pond, and saves nothing. A win, `giveup`, `quit` and the end of the input all exit
   with 0, unreadable input with 1, a wrong option with 2, lost output with 101 and a closed pipe with 141.

@@ -53,10 +53,13 @@ answers it, before that's turned into text.
   refused changes nothing in the game.
 - You win exactly when your throws reproduce the picture, whether or not they're the hidden ones.
 - A pond's hidden throws win it, and no pond is won without a throw.
-- A cell counts as found exactly when you or a hint have put a ring on it. A hint never reveals a bounce
-  on such a cell, and reveals the widest of the others if any is left. If none is, it points out a wrong
-  ring if you have one, which may be a second copy of a right one. What it says of your rings is true,
-  and it says that all are found only when the leftover pond is flat.
+- A bounce counts as found exactly when an accepted mark, an accepted throw or a hint has named both its
+  cell and its radius, even if that ring was then erased or replaced.
+- A hint never reveals a bounce that's found, or one whose cell has a ring of yours on it now. It reveals
+  the widest of the others if any is left, whatever wrong rings you've tried and erased. If none is, it
+  points out a wrong ring if you have one, which may be a second copy of a right one. What it says of
+  your rings is true. It says to look again only when every missing bounce was once found, and that all
+  are found only when the leftover pond is flat.
 - A pond has its level's number of stones, and keeps to its level's bounces, radii and directions. No two
   hidden bounces share a cell, since the search checks that of every pond and tries again.
 - The program never panics, whatever you type. That doesn't cover running out of memory, or output that
@@ -66,8 +69,9 @@ answers it, before that's turned into text.
 - Reading your lines, drawing and coloring the heights, the wording of every message, and the counts in
   the opening and under the pond. Generated games are played through the whole program, and all that it
   prints is compared with a plain model's output (src/model.tests).
-- That every line is answered, that your rings and found cells carry over from one line to the next,
+- That every line is answered, that your rings and found bounces carry over from one line to the next,
   that the game stops when it's over, the options and the exit codes.
+- Which of two equally wide bounces a hint reveals, and which of several wrong rings it points out.
 - That the advice on how to finish can be followed.
 - That a number always gives the same pond. Ponds 0 to 500 and 4294967295 of each level are held to their
   throws.

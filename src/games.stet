@@ -8,13 +8,13 @@ pub type Game {
   pub readonly thrown: List<Throw>,
   // Single rings that the player is trying out, one to a cell. They don't count toward a win.
   pub readonly marks: List<Bounce>,
-  // Every cell that has ever had a ring of the player's on it. Hints keep away from these.
-  pub readonly tried: Set<Cell>,
+  // Every ring that a move has named, even one that's gone. A hidden bounce among these is found.
+  pub readonly named: Set<Bounce>,
 }
   claim every cell: Cell { @marks.count(mark => mark.cell == cell) <= 1 }
-  claim every mark in @marks { @tried.has(mark.cell) }
+  claim every mark in @marks { @named.has(mark) }
   claim every throw in @thrown {
-    every bounce in throw.bounces { @tried.has(bounce.cell) }
+    every bounce in throw.bounces { @named.has(bounce) }
   }
 
 pub type Move =
@@ -42,9 +42,9 @@ pub spec fn is_on(rings: [Bounce], cell: Cell) -> Bool {
 
 pub fn Game.new(pond: Pond) -> Game {
   claim result.pond == pond and result.thrown.is_empty() and result.marks.is_empty()
-  claim result.tried.is_empty()
+  claim result.named.is_empty()
 
-  Game { pond, thrown: [], marks: [], tried: Set() }
+  Game { pond, thrown: [], marks: [], named: Set() }
 }
 
 pub fn Game.mark_at(self, cell: Cell) -> Bounce? {
@@ -110,8 +110,8 @@ spec fn clears_mark(move: Move, cell: Cell) -> Bool {
 pub spec fn leads_to(before: Game, move: Move, after: Game) -> Bool {
   after.pond == before.pond
     and after.thrown == throws_after(before.thrown, move)
-    and (every cell: Cell {
-      after.tried.has(cell) == (before.tried.has(cell) or puts_ring_on(move, cell))
+    and (every ring: Bounce {
+      after.named.has(ring) == (before.named.has(ring) or names(move, ring))
     })
     and if reproduces_picture(after) {
       after.marks.is_empty()
@@ -132,9 +132,9 @@ pub fn Game.play(edit self, move: Move) {
   claim @pond == old @pond
   claim if move is :throw(throw) { succeeds and @thrown == old @thrown + [throw] }
   claim if move is :mark(_) | :erase_mark(_) { @thrown == old @thrown }
-  claim every cell in old @tried { @tried.has(cell) }
+  claim every ring in old @named { @named.has(ring) }
   claim if move is :mark(bounces) {
-    every bounce in bounces { @tried.has(bounce.cell) }
+    every bounce in bounces { @named.has(bounce) }
   }
 
   claim if succeeds and @is_won() { @marks.is_empty() }
@@ -142,19 +142,12 @@ pub fn Game.play(edit self, move: Move) {
   match move {
     :throw(throw) => {
       @marks.retain(mark => not throw.bounces.any(bounce => bounce.cell == mark.cell))
-      for at, bounce in throw.bounces {
-        invariant every cell: Cell {
-          @tried.has(cell) == ((old @tried).has(cell) or is_on(throw.bounces[..at], cell))
-        }
-
-        _ = @tried.add(bounce.cell)
-      }
-
+      @named.extend(throw.bounces)
       @thrown.push(throw)
     }
     :mark(bounces) => for at, bounce in bounces {
-      invariant every cell: Cell {
-        @tried.has(cell) == ((old @tried).has(cell) or is_on(bounces[..at], cell))
+      invariant every ring: Bounce {
+        @named.has(ring) == ((old @named).has(ring) or bounces[..at].has(ring))
       }
 
       invariant every ring: Bounce {
@@ -164,7 +157,7 @@ pub fn Game.play(edit self, move: Move) {
       }
 
       @marks.retain(mark => mark.cell != bounce.cell)
-      _ = @tried.add(bounce.cell)
+      _ = @named.add(bounce)
       @marks.push(bounce)
     }
     :erase_throw(number) => {

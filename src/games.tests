@@ -6,7 +6,7 @@ fn ring(column: Column, row: Row, radius: Radius) -> Bounce {
 }
 
 fn game_hiding(paths: [List<Bounce>]) -> Game {
-  Game.new(Pond.of(paths.map(path => Throw.of(path))) else panic("the pond is flat"))
+  Game.new(Pond.of(paths.map(path => Throw.of(path))) else panic("these throws make no pond"))
 }
 
 test "the hidden throws win in any order, and not before the last" (level: Level, number: u32) {

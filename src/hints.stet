@@ -4,12 +4,12 @@ import ./throws
 import ./water { Bounce, Cell }
 
 pub type Hint =
-  | bounce(Bounce)  // A hidden bounce, on a cell that the player has never tried.
+  | bounce(Bounce)  // A hidden bounce that isn't found, on a cell with no ring of the player's.
   | stray(Bounce)   // This case and the next three hold a wrong ring of the player's.
   | too_wide(Bounce)
   | too_narrow(Bounce)
   | repeated(Bounce)
-  | taken_back  // The bounces that are missing are all on cells that were tried and erased.
+  | taken_back  // The bounces that are missing were all found, and then erased or replaced.
   | all_found
 
 spec fn is_true(hint: Hint, game: Game) -> Bool {
@@ -23,9 +23,15 @@ spec fn is_true(hint: Hint, game: Game) -> Bool {
     :too_narrow(ring) => placed.has(ring)
       and any bounce in hidden { bounce.cell == ring.cell and bounce.radius > ring.radius }
     :repeated(ring) => placed.count_of(ring) > 1
-    :taken_back => any bounce in hidden { game.tried.has(bounce.cell) and not placed.has(bounce) }
-    :all_found => every bounce in hidden { placed.has(bounce) }
+    :taken_back => (any bounce in hidden { not placed.has(bounce) })
+      and every bounce in hidden { game.named.has(bounce) }
+    :all_found => every bounce in hidden { placed.has(bounce) and game.named.has(bounce) }
   }
+}
+
+spec fn may_reveal(game: Game, bounce: Bounce) -> Bool {
+  not game.named.has(bounce)
+    and not is_on(throws.all_bounces(game.thrown) + game.marks, bounce.cell)
 }
 
 // A true hint could still pass over a wider bounce, fault a right ring or overlook a wrong one.
@@ -34,7 +40,7 @@ spec fn is_most_useful(hint: Hint, game: Game) -> Bool {
   placed = throws.all_bounces(game.thrown) + game.marks
   match hint {
     :bounce(given) => every other in hidden {
-      game.tried.has(other.cell) or other.radius <= given.radius
+      not may_reveal(game, other) or other.radius <= given.radius
     }
     :stray(ring) | :too_wide(ring) | :too_narrow(ring) => not hidden.has(ring)
     :repeated(ring) => hidden.has(ring) and placed.count_of(ring) > hidden.count_of(ring)
@@ -54,8 +60,8 @@ pub fn choose(game: Game) -> Hint {
   claim is_true(result, game)
   claim is_most_useful(result, game)
   claim (result is :bounce(_))
-    == any bounce in throws.all_bounces(game.pond.hidden) { not game.tried.has(bounce.cell) }
-  claim if result is :bounce(bounce) { not game.tried.has(bounce.cell) }
+    == any bounce in throws.all_bounces(game.pond.hidden) { may_reveal(game, bounce) }
+  claim if result is :bounce(bounce) { may_reveal(game, bounce) }
 
   // In the player's terms: the hint isn't spent on anything that's already on their pond.
   claim if result is :bounce(bounce) {
@@ -64,20 +70,18 @@ pub fn choose(game: Game) -> Hint {
     }
   }
 
-  // Nor is a player told that all is found while ripples are left. Every generated pond has its
-  // bounces on different cells.
-  claim if result is :all_found
-      and throws.all_bounces(game.pond.hidden).all_distinct(bounce => bounce.cell) {
-    game.leftover().is_flat()
-  }
+  // Nor is a player told that all is found while ripples are left.
+  claim if result is :all_found { game.leftover().is_flat() }
 
   hidden = throws.all_bounces(game.pond.hidden)
-  untried = hidden.filter(bounce => not game.tried.has(bounce.cell))
+  placed = throws.all_bounces(game.thrown) + game.marks
+  revealable = hidden.filter(
+    bounce => not game.named.has(bounce) and not placed.any(ring => ring.cell == bounce.cell)
+  )
 
   // The widest ring clears the most water.
-  if untried.max_by(bounce => bounce.radius) is some(widest) { return :bounce(widest) }
+  if revealable.max_by(bounce => bounce.radius) is some(widest) { return :bounce(widest) }
 
-  placed = throws.all_bounces(game.thrown) + game.marks
   if placed.first_where(ring => not hidden.has(ring)) is some(wrong) {
     actual = hidden.first_where(bounce => bounce.cell == wrong.cell) else return :stray(wrong)
     return if wrong.radius > actual.radius { :too_wide(wrong) } else { :too_narrow(wrong) }
@@ -89,14 +93,14 @@ pub fn choose(game: Game) -> Hint {
   if not hidden.all(bounce => placed.has(bounce)) { return :taken_back }
 
   // Every hidden ring has been placed, and none too often, so the two cancel exactly.
-  prove if hidden.all_distinct(bounce => bounce.cell) { is_permutation(placed, hidden) } by {
+  prove is_permutation(placed, hidden) by {
     prove every ring: Bounce { placed.count_of(ring) == hidden.count_of(ring) } by {
       distinct_rings_occur_once(hidden, ring)
       count_of_positive(placed, ring)
     }
   }
 
-  proof if is_permutation(placed, hidden) { hidden_rings_leave_it_flat(game) }
+  proof hidden_rings_leave_it_flat(game)
   :all_found
 }
 
@@ -127,11 +131,17 @@ pub proof fn only_naming_a_bounce_finds_it(states: [Game], moves: [Move], bounce
   }
 
   // Nobody is sent to look again for a bounce that they never had.
-  claim if hidden.has(bounce)
-      and hidden.all_distinct(each => each.cell)
-      and choose(game) is :taken_back | :all_found {
-    was_named
-  }
+  claim if hidden.has(bounce) and choose(game) is :taken_back | :all_found { was_named }
+
+  remembers_what_was_named(states, moves, moves.size, bounce)
+}
+
+proof fn remembers_what_was_named(states: [Game], moves: [Move], done: Int, ring: Bounce) {
+  require is_history(states, moves), 0 <= done <= moves.size
+
+  claim states[done].named.has(ring) == any i in 0..done { names(moves[i], ring) }
+
+  if done > 0 { remembers_what_was_named(states, moves, done - 1, ring) }
 }
 
 proof fn distinct_rings_occur_once(rings: [Bounce], ring: Bounce) {

@@ -16,12 +16,17 @@ pub type Pond { pub readonly hidden: List<Throw>, pub readonly picture: Surface 
   }
   claim any cell: Cell { @picture.at(cell) != 0 }
   claim @picture.is_within(1 << 60)  // So taking rings away from it can't overflow.
+  // Hints keep off a cell that has a ring on it, so marking one of two bounces on a cell would keep
+  // the other from being hinted.
+  claim throws.all_bounces(@hidden).all_distinct(bounce => bounce.cell)
 
-// Returns none if the throws leave nothing to explain.
+// Returns none if two bounces share a cell, or the throws leave nothing to explain.
 pub fn Pond.of(hidden: [Throw]) -> Pond? {
   claim if result is some(pond) { pond.hidden == hidden }
 
-  picture = Surface.of(throws.all_bounces(hidden))
+  bounces = throws.all_bounces(hidden)
+  if Set.of(bounces.map(bounce => bounce.cell)).size != bounces.size { return none }
+  picture = Surface.of(bounces)
   if picture.is_flat() { none } else { Pond { hidden, picture } }
 }
 
@@ -124,22 +129,15 @@ fn ripples_meet(one: Throw, other: Throw) -> Bool {
   }))
 }
 
-// A good puzzle has no two bounces in one cell, no ring that's too faint to read, and no stone off
-// by itself.
+// A good puzzle has no ring that's too faint to read, and no stone off by itself.
 fn Pond.is_good_puzzle(self) -> Bool {
-  bounces = throws.all_bounces(@hidden)
-  Set.of(bounces.map(bounce => bounce.cell)).size == bounces.size
-    and bounces.all(bounce => @shows(bounce))
+  throws.all_bounces(@hidden).all(bounce => @shows(bounce))
     and @hidden.all(one => @hidden.any(other => other != one and ripples_meet(one, other)))
 }
 
 pub fn generate(level: Level, number: u32) -> Pond {
   claim result.hidden.size == level.stones
   claim every throw in result.hidden { suits(throw, level) }
-
-  // Hints go by cell, so finding one of two bounces on a cell would keep the other from being
-  // hinted.
-  claim throws.all_bounces(result.hidden).all_distinct(bounce => bounce.cell)
 
   var rng = random.stream(number, Int(level))
   loop {

@@ -29,7 +29,7 @@ fn play(edit game: Game, move: Move) -> Reply {
 
 // A bounce that's revealed is marked too, so it counts as found and is never revealed again.
 fn give_hint(edit game: Game) -> Reply {
-  claim if hints.choose(old game) is :bounce(bounce) { game.tried.has(bounce.cell) }
+  claim if hints.choose(old game) is :bounce(bounce) { game.named.has(bounce) }
 
   hint = hints.choose(game)
   :bounce(bounce) = hint else return Reply { text: messages.hint(hint) }
@@ -145,7 +145,7 @@ pub fn respond(edit game: Game, line: Str) -> Reply {
   }
 
   claim game.pond == (old game).pond
-  claim every cell in (old game).tried { game.tried.has(cell) }
+  claim every ring in (old game).named { game.named.has(ring) }
   claim if result.outcome is :refused { game == old game and result.picture is none }
   claim if not (old game).is_won() { (result.outcome is :won) == game.is_won() }
 

@@ -3,7 +3,7 @@ import ./ponds { Pond }
 // A game that hides these throws, each written as a player would.
 fn game_hiding(lines: [Str]) -> Game {
   hidden = lines.map(line => Throw.of(line.words().map(word => notation.parse_bounce(word))))
-  Game.new(Pond.of(hidden) else panic("the pond is flat"))
+  Game.new(Pond.of(hidden) else panic("these throws make no pond"))
 }
 
 fn sample_game() -> Game { game_hiding(["p10:3 j10:2 h10:1", "u7:3 u13:2 u16:1"]) }
@@ -122,8 +122,10 @@ test "hints mark the bounces one at a time, widest first, and then run out" {
 test "a hint skips a bounce that was found in any way" {
   lines = each(
     "mark p10:3",
-    "mark p10:5",
     "mark p10:3;erase p10",
+    "mark p10:3;mark p10:2;erase p10",
+    "mark p10:3 p10:4;erase p10",
+    "mark p10:3;throw p10:4 p14:2 p15:1;erase 1",
     "throw p10:3 p14:2 p15:1",
     "throw p10:3 p14:2 p15:1;erase 1",
     "hint;erase p10",
@@ -131,6 +133,12 @@ test "a hint skips a bounce that was found in any way" {
 
   var game = sample_game()
   for line in lines.split(';') { expect respond(edit game, line).outcome == :continues }
+  expect respond(edit game, "hint").text.starts_with("Hint: a stone bounced at u7:3.")
+}
+
+test "a hint skips a bounce while a ring of the wrong size is on its cell" {
+  var game = sample_game()
+  expect respond(edit game, each("mark p10:5", "throw p10:4 p14:2 p15:1")).outcome == :continues
   expect respond(edit game, "hint").text.starts_with("Hint: a stone bounced at u7:3.")
 }
 
@@ -182,26 +190,30 @@ table Spot | cell: Str {
 
 type Step = mark(Spot, water.Radius) | erase(Spot) | throw | erase_throw | hint
 
-test "no hint names a bounce on a cell that was typed or hinted before" (steps: List<Step>) {
+test "no hint names a bounce that was typed or hinted before, or replaces a mark" (
+  steps: List<Step>,
+) {
   var game = sample_game(), seen = List<Text>()
   for step in steps {
     match step {
       :mark(spot, radius) => {
         _ = respond(edit game, "mark {spot.cell}:{radius}")
-        seen.push(spot.cell)
+        seen.push("{spot.cell}:{radius}")
       }
       :erase(spot) => _ = respond(edit game, "erase {spot.cell}")
       :throw => {
         _ = respond(edit game, "throw u7:3 u13:2 u16:1")
-        seen.append(["u7", "u13", "u16"])
+        seen.append(["u7:3", "u13:2", "u16:1"])
       }
       :erase_throw => _ = respond(edit game, "erase 1")
       :hint => {
+        marks = game.marks
         reply = respond(edit game, "hint")
+        expect marks.all(mark => game.marks.has(mark))
         if reply.text.strip_prefix("Hint: a stone bounced at ") is some(rest) {
-          cell = rest.cut(':').0
-          expect not seen.any(name => name == cell)
-          seen.push(cell)
+          revealed = rest.cut('.').0
+          expect not seen.any(name => name == revealed)
+          seen.push(revealed)
         }
       }
     }
