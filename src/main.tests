@@ -182,6 +182,23 @@ test "a game with every kind of step prints what the model does" with scenarios 
   ]))
 }
 
+test "hints around a wrong guess print what the model does" with scenarios {
+  with_game(() => expect_same_as_model(:easy, 3, [
+    :mark(0, :too_wide),
+    :hint,
+    :erase_mark(0),
+    :hint,
+    :throw(1, :too_wide),
+    :hint,
+    :hint,
+    :hint,
+    :erase_throw(1),
+    :hint,
+    :hint,
+    :hint,
+  ]))
+}
+
 test "any game prints what the model does" (level: Level, number: u32, steps: Steps)
     with scenarios {
   set_time_limit(120s)

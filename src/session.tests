@@ -180,6 +180,104 @@ test "with nothing left to reveal, a hint points at a ring that was placed twice
     == Reply { text: "Hint: your ring p10:3 is on the pond more than once." }
 }
 
+// The lines of text that a game prints after its opening, without the pictures.
+fn answers(level: ponds.Level, number: u32, lines: Str) -> Text {
+  var game = Game.new(ponds.generate(level, number))
+  lines.split(';').map(line => respond(edit game, line).text).join("\n")
+}
+
+test "a guess that was too wide and is erased leaves its bounce to be revealed" {
+  expect answers(:easy, 3, "mark p10:4;erase p10;hint") == """
+    Marks: p10:4
+    Unexplained: 106 cells.
+    Unexplained: 96 cells.
+    Hint: a stone bounced at p10:3. It's marked for you.
+    Marks: p10:3
+    Unexplained: 70 cells.
+    """
+}
+
+test "a wrong ring doesn't undo a bounce that was found" {
+  expect answers(:easy, 3, "mark p10:3;mark p10:2;erase p10;hint") == """
+    Marks: p10:3
+    Unexplained: 70 cells.
+    Marks: p10:2
+    Unexplained: 104 cells.
+    Unexplained: 96 cells.
+    Hint: a stone bounced at u7:3. It's marked for you.
+    Marks: u7:3
+    Unexplained: 70 cells.
+    """
+}
+
+test "a wrong ring is called too wide, and its bounce is revealed once it's erased" {
+  expect answers(:easy, 3, "mark p10:4 j10:2 h10:1 u7:3 u13:2 u16:1;hint;erase p10;hint;hint")
+    == """
+      Marks: p10:4 u7:3 j10:2 u13:2 h10:1 u16:1
+      Unexplained: 60 cells.
+      Hint: your ring p10:4 is too wide.
+      Marks: u7:3 j10:2 u13:2 h10:1 u16:1
+      Unexplained: 28 cells.
+      Hint: a stone bounced at p10:3. It's marked for you.
+      Marks: u7:3 p10:3 j10:2 u13:2 h10:1 u16:1
+      Every ripple is explained. To finish, join your marks into throws.
+      Hint: you've found every bounce. Each belongs in exactly one throw.
+      """
+}
+
+test "a ring that's replaced on its own line has still found its bounce" {
+  expect answers(:easy, 3, "mark p10:3 p10:4 j10:2 h10:1 u7:3 u13:2 u16:1;erase p10;hint") == """
+    Marks: p10:4 u7:3 j10:2 u13:2 h10:1 u16:1
+    Unexplained: 60 cells.
+    Marks: u7:3 j10:2 u13:2 h10:1 u16:1
+    Unexplained: 28 cells.
+    Hint: look again at the cells where you erased a ring.
+    """
+}
+
+test "a throw finds only the bounces whose radii it has right" {
+  expect answers(:easy, 3, "throw p10:4 j10:2 h10:1;hint;erase 1;hint;hint") == """
+    Throw 1: p10:4 j10:2 h10:1
+    Unexplained: 93 cells.
+    Hint: a stone bounced at u7:3. It's marked for you.
+    Throw 1: p10:4 j10:2 h10:1
+    Marks: u7:3
+    Unexplained: 76 cells.
+    Marks: u7:3
+    Unexplained: 70 cells.
+    Hint: a stone bounced at p10:3. It's marked for you.
+    Marks: u7:3 p10:3
+    Unexplained: 42 cells.
+    Hint: a stone bounced at u13:2. It's marked for you.
+    Marks: u7:3 p10:3 u13:2
+    Unexplained: 25 cells.
+    """
+}
+
+test "a refused throw finds nothing" {
+  expect answers(:easy, 3, "throw p10:3 j10:2;hint") == """
+    A throw needs at least 3 bounces.
+    Hint: a stone bounced at p10:3. It's marked for you.
+    Marks: p10:3
+    Unexplained: 70 cells.
+    """
+}
+
+test "the widest bounce waits until its cell is free" {
+  expect answers(:hard, 42, "mark s7:5;hint;erase s7;hint") == """
+    Marks: s7:5
+    Unexplained: 219 cells.
+    Hint: a stone bounced at n6:4. It's marked for you.
+    Marks: s7:5 n6:4
+    Unexplained: 206 cells.
+    Marks: n6:4
+    Unexplained: 178 cells.
+    Hint: a stone bounced at s7:6. It's marked for you.
+    Marks: s7:6 n6:4
+    Unexplained: 144 cells.
+    """
+}
+
 table Spot | cell: Str {
   first    | "p10"
   second   | "j10"
