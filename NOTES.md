@@ -1,14 +1,7 @@
 # Notes
 
 ## Open questions about the spec
-- **How few bounces make a throw?** The spec doesn't say. With one or two, any rings at all could be
-  passed off as throws, and straight lines and shorter hops would never matter. So a throw needs three.
-- **Are "earlier bounces" compared across stones?** The picture doesn't say which stone was thrown
-  first, so rings are only compared along one stone's path.
-- **Does a refused throw find its bounces?** A refused line finds nothing (rule 6), so on easy pond 3,
-  after `throw p10:3 j10:2`, which is too short, a hint reveals p10:3.
-- **Should the game stop as soon as its output can't be written?** On a full disk it goes on reading
-  lines, and only reports the loss when the game or the input ends.
+None.
 
 ## Rules that must always hold
 1. Every height that I'm shown is the exact sum of the rings that pass through that cell.
@@ -27,6 +20,8 @@
 - The pond is 24 cells by 16. Every bounce is on it, and a radius is from 1 to 9.
 - A cell is on a ring's crest if its distance from the bounce rounds to the radius, and in the trough
   if it rounds to one less. The bank cuts rings off, and reflects nothing.
+- A throw needs three bounces at least.
+- Rings are compared only along one stone's path, and never between stones.
 - A throw may follow a line of any slope. The player may make any number of throws, and they may share
   cells.
 - Easy ponds hide 2 stones, medium ones 3 and hard ones 4. Only hard ones have stones that leave the
@@ -41,6 +36,7 @@
 - A bounce is found once an accepted `mark`, an accepted `throw` or a hint has named both its cell and
   its radius. It stays found if that ring is erased or replaced, even on the same line, as in
   `mark p10:3 p10:4`. A ring of another radius finds nothing, and undoes nothing that was found.
+- A refused line finds nothing, so a hint may reveal a bounce that only a refused throw named.
 - A hint marks the widest bounce that isn't found and has none of the player's rings on its cell, so it
   never replaces a mark. Of equally wide ones, it takes the first that `giveup` would list.
 - When there's no such bounce, a hint points out a ring that's misplaced or of the wrong size, then one
@@ -49,3 +45,4 @@
   free.
 - A run plays one pond, and saves nothing. A win, `giveup`, `quit` and the end of the input all exit
   with 0, unreadable input with 1, a wrong option with 2, lost output with 101 and a closed pipe with 141.
+- The game needn't stop at once when its output can't be written. Its exit code reports the loss.
