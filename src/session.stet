@@ -99,8 +99,14 @@ fn carry_out(edit game: Game, command: Command) -> Reply {
   match command {
     :mark(bounces) => play(edit game, :mark(bounces))
     :throw(landings) => {
-      throw = Throw.of(landings.map(landing => with_radius(game, landing)))
-      play(edit game, :throw(throw))
+      bounces = landings.map(landing => with_radius(game, landing))
+
+      // A cell holds one mark, so there's no other way to read the line that might be legal.
+      prove every other: Throw {
+        if are_as_typed(other.bounces, landings, game.marks) { other.bounces == bounces }
+      }
+
+      play(edit game, :throw(Throw.of(bounces)))
     }
     :erase_mark(cell) => play(edit game, :erase_mark(cell))
     :erase_throw(number) => play(edit game, :erase_throw(number))
