@@ -6,15 +6,17 @@ None.
 ## Rules that must always hold
 1. Every height that I'm shown is the exact sum of the rings that pass through that cell.
 2. Every stone, hidden or mine, travels straight, with each hop shorter and each ring narrower than
-   the one before. No throw that does so is refused, if it has three or more bounces, all on the pond
-   and with a radius from 1 to 9.
+   the one before, however I add and split. No throw that does so is refused, if it has three or more
+   bounces, all on the pond and with a radius from 1 to 9.
 3. I win exactly when my throws reproduce the picture, whether or not they're the hidden ones.
 4. Every pond can be won, and none is won before I start.
-5. A hint never reveals a bounce that I've already found, and never lies.
+5. A hint never reveals a bounce that I've already found, by `add` or otherwise, and never lies.
 6. A line that's refused changes nothing.
 7. A level and a number give the same pond in every release, so that I can pass them on.
 8. However many wrong rings I've tried and erased, hints can still reveal every bounce that I haven't
    found.
+9. `follow` lists a bounce exactly when it's within the level's radius and `throw` would accept it with
+   the ones that I gave. The list never depends on the hidden throws.
 
 ## Other rules that a player would notice
 - The pond is 24 cells by 16. Every bounce is on it, and a radius is from 1 to 9.
@@ -29,11 +31,21 @@ None.
 - No two hidden bounces share a cell, each stone's ripples meet another's, and about half or more of
   each ring shows in the picture.
 - The opening gives the number of stones and bounces, and the level's largest radius.
-- A cell holds one mark, which gives way to a new mark or a throw on that cell. Erasing the throw
-  doesn't bring it back. Marks never win, and any that are left over are cleared by the win.
-- A throw can't be lengthened, only erased and made again. The game says so whenever throws and marks
-  together explain every ripple, whether or not that's needed, so that it gives nothing away.
-- A bounce is found once an accepted `mark`, an accepted `throw` or a hint has named both its cell and
+- A cell holds one mark, which gives way to a bounce that's marked, thrown, added or split on that cell.
+  Erasing the throw doesn't bring it back. Marks never win, and any that are left over are cleared by
+  the win, even those that a winning `split` has just made.
+- `add` leaves a mark on a cell that the throw already had. Of equally wide rings it puts the
+  throw's own first, and then the others as typed, which decides the cell that a refusal names.
+- The game suggests `add` and `split` whenever throws and marks together explain every ripple, whether
+  or not they're needed, so that it gives nothing away.
+- The bounces given to `follow` needn't be legal by themselves, or within the level's radius. Equally
+  wide ones stay as typed. Bounces that fit in different gaps share the one `Between` line.
+- When colored, `*` is bold green and `?` is bold magenta. In `centers`, dots are dim and the rest bold.
+- `follow`, `add` and `split` report the first of these: a line of the wrong shape, a bad cell or radius,
+  no such throw, a missing radius, an illegal `add`. The shape is wrong if a word is missing or extra, or
+  if a throw's number isn't plain digits below 2^63. Two or more words after `follow` are all read as
+  bounces, so `follow 1 c3` says that "1" isn't a cell.
+- A bounce is found once an accepted `mark`, `throw` or `add`, or a hint, has named both its cell and
   its radius. It stays found if that ring is erased or replaced, even on the same line, as in
   `mark p10:3 p10:4`. A ring of another radius finds nothing, and undoes nothing that was found.
 - A refused line finds nothing, so a hint may reveal a bounce that only a refused throw named.
