@@ -35,6 +35,11 @@ A `mark` pencils in a ring, to see what it explains. A `throw` lists one stone's
 first. `erase p10` takes back a mark, and `erase 1` a throw. `help` lists the other commands. The pond
 is colored on a terminal, unless NO_COLOR is set.
 
+## Working on one stone
+Each of these commands is also known by its first letter.
+
+`split 1` takes back throw 1 and marks its bounces, so that you can regroup them.
+
 ## What's proved
 The proofs begin once your line has been read as a command. They end at the heights, hint or foul that
 answers it, before that's turned into text.

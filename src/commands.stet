@@ -5,6 +5,7 @@ import ./water { Bounce, Cell, Radius }
 pub table Verb | short: Str | usage: Str           | purpose: Str {
   mark         | "m"        | "mark c3:5"          | "pencil in a ring, to see what it explains"
   throw        | "t"        | "throw c3 h3:3 k3:2" | "propose a throw (a marked cell needs no radius)"
+  split        | "s"        | "split 1"            | "turn throw 1 back into marks"
   erase        | "e"        | "erase c3"           | "take back a mark, or a throw by its number"
   hint         | "h"        | "hint"               | "mark one bounce that you haven't found"
   look         | "l"        | "look"               | "show the ripples that are still unexplained"
@@ -18,6 +19,7 @@ pub table Verb | short: Str | usage: Str           | purpose: Str {
 pub type Command =
   | mark(List<Bounce>)
   | throw(List<Landing>)
+  | split(Int)
   | erase_mark(Cell)
   | erase_throw(Int)
   | hint
@@ -43,6 +45,7 @@ pub fn parse(line: Str) -> Command? {
   match (verb, words[1..]) {
     (:mark, [_, ..]) => :mark(words[1..].map(word => notation.parse_bounce(word)))
     (:throw, [_, ..]) => :throw(words[1..].map(word => notation.parse_landing(word)))
+    (:split, [word]) if notation.parse_number(word) is some(number) => :split(number)
     (:erase, [word]) if notation.parse_number(word) is some(number) => :erase_throw(number)
     (:erase, [word]) => :erase_mark(notation.parse_cell(word))
     (:hint, []) => :hint

@@ -45,3 +45,8 @@ test "an erasure or a ring reads back as it was written" (cell: Cell, number: Si
   expect parse("erase {number}") == Command.erase_throw(number)
   expect parse("ring {size}") == Command.ring(size)
 }
+
+test "a split takes one throw's number" {
+  expect parse("split 12") == Command.split(12)
+  expect parse(each("split", "split c3", "split -1", "split 1 2")) fails Mistake.misused(:split)
+}

@@ -20,7 +20,8 @@ pub type Game {
 pub type Move =
   | throw(Throw)
   | mark(List<Bounce>)
-  | erase_throw(number: Int)  // Throws are numbered from 1.
+  | split(number: Int)  // Throws are numbered from 1.
+  | erase_throw(number: Int)
   | erase_mark(Cell)
 
 pub type Refusal = no_such_throw(Int) | no_such_mark(Cell)
@@ -54,11 +55,22 @@ pub fn Game.mark_at(self, cell: Cell) -> Bounce? {
   @marks.first_where(mark => mark.cell == cell)
 }
 
-// The only move that's refused is to erase something that isn't there.
+// Where the throw with this number is in `thrown`.
+pub fn Game.throw_index(self, number: Int) -> Size {
+  if not (1 <= number <= @thrown.size) { fail Refusal.no_such_throw(number) }
+  number - 1
+}
+
+// The bounces of the throw with this number, if there is one.
+pub spec fn bounces_of(game: Game, number: Int) -> [Bounce] {
+  if 1 <= number <= game.thrown.size { game.thrown[number - 1].bounces } else { [] }
+}
+
+// A move is refused only if it's about something that isn't there.
 pub spec fn allows(game: Game, move: Move) -> Bool {
   match move {
     :throw(_) | :mark(_) => true
-    :erase_throw(number) => 1 <= number <= game.thrown.size
+    :split(number) | :erase_throw(number) => 1 <= number <= game.thrown.size
     :erase_mark(cell) => is_on(game.marks, cell)
   }
 }
@@ -66,7 +78,8 @@ pub spec fn allows(game: Game, move: Move) -> Bool {
 spec fn throws_after(thrown: [Throw], move: Move) -> [Throw] {
   match move {
     :throw(throw) => thrown + [throw]
-    :erase_throw(number) if 1 <= number <= thrown.size => thrown[..number - 1] + thrown[number..]
+    :split(number) | :erase_throw(number) if 1 <= number <= thrown.size =>
+      thrown[..number - 1] + thrown[number..]
     else => thrown
   }
 }
@@ -76,14 +89,15 @@ pub spec fn names(move: Move, ring: Bounce) -> Bool {
   match move {
     :throw(throw) => throw.bounces.has(ring)
     :mark(bounces) => bounces.has(ring)
-    :erase_throw(_) | :erase_mark(_) => false
+    :split(_) | :erase_throw(_) | :erase_mark(_) => false
   }
 }
 
-spec fn puts_ring_on(move: Move, cell: Cell) -> Bool {
+spec fn puts_ring_on(game: Game, move: Move, cell: Cell) -> Bool {
   match move {
     :throw(throw) => is_on(throw.bounces, cell)
     :mark(bounces) => is_on(bounces, cell)
+    :split(number) => is_on(bounces_of(game, number), cell)
     :erase_throw(_) | :erase_mark(_) => false
   }
 }
@@ -98,12 +112,16 @@ spec fn is_last_on_its_cell(rings: [Bounce], ring: Bounce) -> Bool {
 }
 
 // If a move marks one cell twice, the later ring stands.
-spec fn adds_mark(move: Move, ring: Bounce) -> Bool {
-  move is :mark(bounces) and is_last_on_its_cell(bounces, ring)
+spec fn adds_mark(game: Game, move: Move, ring: Bounce) -> Bool {
+  match move {
+    :mark(bounces) => is_last_on_its_cell(bounces, ring)
+    :split(number) => is_last_on_its_cell(bounces_of(game, number), ring)
+    else => false
+  }
 }
 
-spec fn clears_mark(move: Move, cell: Cell) -> Bool {
-  puts_ring_on(move, cell) or move == :erase_mark(cell)
+spec fn clears_mark(game: Game, move: Move, cell: Cell) -> Bool {
+  puts_ring_on(game, move, cell) or move == :erase_mark(cell)
 }
 
 // All that a move does to a game.
@@ -118,7 +136,8 @@ pub spec fn leads_to(before: Game, move: Move, after: Game) -> Bool {
     } else {
       every ring: Bounce {
         after.marks.has(ring)
-          == (adds_mark(move, ring) or before.marks.has(ring) and not clears_mark(move, ring.cell))
+          == (adds_mark(before, move, ring)
+            or before.marks.has(ring) and not clears_mark(before, move, ring.cell))
       }
     }
 }
@@ -145,25 +164,12 @@ pub fn Game.play(edit self, move: Move) {
       @named.extend(throw.bounces)
       @thrown.push(throw)
     }
-    :mark(bounces) => for at, bounce in bounces {
-      invariant every ring: Bounce {
-        @named.has(ring) == ((old @named).has(ring) or bounces[..at].has(ring))
-      }
-
-      invariant every ring: Bounce {
-        @marks.has(ring)
-          == (is_last_on_its_cell(bounces[..at], ring)
-            or (old @marks).has(ring) and not is_on(bounces[..at], ring.cell))
-      }
-
-      @marks.retain(mark => mark.cell != bounce.cell)
-      _ = @named.add(bounce)
-      @marks.push(bounce)
+    :mark(bounces) => @mark(bounces)
+    :split(number) => {
+      throw = @thrown.remove(@throw_index(number))
+      @mark(throw.bounces)
     }
-    :erase_throw(number) => {
-      if not (1 <= number <= @thrown.size) { fail Refusal.no_such_throw(number) }
-      _ = @thrown.remove(number - 1)
-    }
+    :erase_throw(number) => _ = @thrown.remove(@throw_index(number))
     :erase_mark(cell) => {
       if @mark_at(cell) is none { fail Refusal.no_such_mark(cell) }
       @marks.retain(mark => mark.cell != cell)
@@ -172,6 +178,24 @@ pub fn Game.play(edit self, move: Move) {
 
   // A forgotten mark mustn't ripple the pond that the throws have just made flat.
   if @is_won() { @marks.clear() }
+}
+
+fn Game.mark(edit self, bounces: [Bounce]) {
+  for at, bounce in bounces {
+    invariant every ring: Bounce {
+      @named.has(ring) == ((old @named).has(ring) or bounces[..at].has(ring))
+    }
+
+    invariant every ring: Bounce {
+      @marks.has(ring)
+        == (is_last_on_its_cell(bounces[..at], ring)
+          or (old @marks).has(ring) and not is_on(bounces[..at], ring.cell))
+    }
+
+    @marks.retain(mark => mark.cell != bounce.cell)
+    _ = @named.add(bounce)
+    @marks.push(bounce)
+  }
 }
 
 fn Game.left_by_throws(self) -> Surface {

@@ -87,6 +87,7 @@ type Step =
   | join_marks(stone: Pick)
   | mark(bounce: Pick, Slip)
   | mark_all
+  | split(ThrowNumber)
   | erase_mark(bounce: Pick)
   | erase_throw(ThrowNumber)
   | hint
@@ -119,6 +120,7 @@ fn take_step(edit plain: Model, stones: [List<Ring>], step: Step) -> (Text, Text
       ("mark {ring.name()}", plain.mark([ring]))
     }
     :mark_all => ("mark {model.names(bounces)}", plain.mark(bounces))
+    :split(number) => ("split {number}", plain.split(number))
     :erase_mark(pick) => {
       cell = bounces[pick % bounces.size].cell()
       ("erase {cell}", plain.erase_mark(cell))
@@ -177,6 +179,9 @@ test "a game with every kind of step prints what the model does" with scenarios 
     :erase_mark(4),
     :look,
     :throw(1, :exact),
+    :split(3),
+    :split(1),
+    :join_marks(0),
     :join_marks(2),
     :join_marks(3),
   ]))

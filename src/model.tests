@@ -111,6 +111,12 @@ pub fn Model.join_marks(edit self, cells: [Text]) -> Text {
   @throw(rings)
 }
 
+pub fn Model.split(edit self, number: Int) -> Text {
+  if @thrown.get(number - 1) is none { return "You have no throw {number}.\n" }
+  rings = @thrown.remove(number - 1)
+  @mark(rings)
+}
+
 pub fn Model.erase_mark(edit self, cell: Str) -> Text {
   at = @marks.find_where(mark => mark.cell() == cell)
     else return "You have no mark at {cell}. To erase a throw, give its number.\n"

@@ -58,6 +58,7 @@ spec fn are_as_typed(bounces: [Bounce], landings: [Landing], marks: [Bounce]) ->
 spec fn can_obey(game: Game, command: Command) -> Bool {
   match command {
     :throw(landings) => any throw: Throw { are_as_typed(throw.bounces, landings, game.marks) }
+    :split(number) => games.allows(game, :split(number))
     :erase_mark(cell) => games.allows(game, :erase_mark(cell))
     :erase_throw(number) => games.allows(game, :erase_throw(number))
     else => true
@@ -71,6 +72,7 @@ spec fn obeys(before: Game, command: Command, after: Game) -> Bool {
     :throw(landings) => after.thrown.last() is some(throw)
       and are_as_typed(throw.bounces, landings, before.marks)
       and leads_to(before, :throw(throw), after)
+    :split(number) => leads_to(before, :split(number), after)
     :erase_mark(cell) => leads_to(before, :erase_mark(cell), after)
     :erase_throw(number) => leads_to(before, :erase_throw(number), after)
     :hint if hints.choose(before) is :bounce(bounce) => leads_to(before, :mark([bounce]), after)
@@ -81,7 +83,7 @@ spec fn obeys(before: Game, command: Command, after: Game) -> Bool {
 spec fn is_right_picture(picture: Surface?, before: Game, command: Command, after: Game) -> Bool {
   match command {
     :hint if hints.choose(before) is not :bounce(_) => picture is none
-    :mark(_) | :throw(_) | :erase_mark(_) | :erase_throw(_) | :hint | :look =>
+    :mark(_) | :throw(_) | :split(_) | :erase_mark(_) | :erase_throw(_) | :hint | :look =>
       picture is some(shown) and games.is_leftover(shown, after)
     :picture => picture == after.pond.picture
     :ring(radius) => picture is some(shown) and every cell: Cell {
@@ -108,6 +110,7 @@ fn carry_out(edit game: Game, command: Command) -> Reply {
 
       play(edit game, :throw(Throw.of(bounces)))
     }
+    :split(number) => play(edit game, :split(number))
     :erase_mark(cell) => play(edit game, :erase_mark(cell))
     :erase_throw(number) => play(edit game, :erase_throw(number))
     :hint => give_hint(edit game)

@@ -128,6 +128,8 @@ test "a hint skips a bounce that was found in any way" {
     "mark p10:3;throw p10:4 p14:2 p15:1;erase 1",
     "throw p10:3 p14:2 p15:1",
     "throw p10:3 p14:2 p15:1;erase 1",
+    "throw p10:3 p14:2 p15:1;split 1;erase p10",
+    "throw p10:4 p14:2 p15:1;mark p10:3;split 1;erase p10",
     "hint;erase p10",
   )
 
@@ -275,6 +277,32 @@ test "the widest bounce waits until its cell is free" {
     Hint: a stone bounced at s7:6. It's marked for you.
     Marks: s7:6 n6:4
     Unexplained: 144 cells.
+    """
+}
+
+test "a split throw becomes marks, in place of those on its cells, and later throws move up" {
+  var game = sample_game()
+  for line in ["throw p10:3 j10:2 h10:1", "throw u7:4 u13:2 u16:1", "mark j10:4 c3:2"] {
+    _ = respond(edit game, line)
+  }
+
+  expect respond(edit game, "split 3") == Reply { text: "You have no throw 3.", outcome: :refused }
+  expect respond(edit game, "split 1").text
+    == "Throw 1: u7:4 u13:2 u16:1\nMarks: p10:3 c3:2 j10:2 h10:1\nUnexplained: 75 cells."
+}
+
+test "splitting a surplus throw wins, and leaves no marks" {
+  var game = sample_game()
+  for path in ["p10:3 j10:2 h10:1", "p10:3 j10:2 g10:1", "u7:3 u13:2 u16:1"] {
+    _ = respond(edit game, "throw {path}")
+  }
+
+  last = respond(edit game, "s 2")
+  expect last.outcome == :won and last.picture == Surface.of([])
+  expect last.text == """
+    Throw 1: p10:3 j10:2 h10:1
+    Throw 2: u7:3 u13:2 u16:1
+    The pond is flat. You've read the ripples!
     """
 }
 
