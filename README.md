@@ -38,6 +38,9 @@ is colored on a terminal, unless NO_COLOR is set.
 ## Working on one stone
 Each of these commands is also known by its first letter.
 
+`add 1 s7 s15:1` puts one or more bounces into throw 1, each where its radius belongs. The whole has to
+be a legal throw. As in `throw`, a marked cell needs no radius.
+
 `split 1` takes back throw 1 and marks its bounces, so that you can regroup them.
 
 ## What's proved

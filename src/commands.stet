@@ -5,6 +5,7 @@ import ./water { Bounce, Cell, Radius }
 pub table Verb | short: Str | usage: Str           | purpose: Str {
   mark         | "m"        | "mark c3:5"          | "pencil in a ring, to see what it explains"
   throw        | "t"        | "throw c3 h3:3 k3:2" | "propose a throw (a marked cell needs no radius)"
+  add          | "a"        | "add 1 c3:5"         | "put one or more bounces into throw 1"
   split        | "s"        | "split 1"            | "turn throw 1 back into marks"
   erase        | "e"        | "erase c3"           | "take back a mark, or a throw by its number"
   hint         | "h"        | "hint"               | "mark one bounce that you haven't found"
@@ -19,6 +20,7 @@ pub table Verb | short: Str | usage: Str           | purpose: Str {
 pub type Command =
   | mark(List<Bounce>)
   | throw(List<Landing>)
+  | add(number: Int, List<Landing>)
   | split(Int)
   | erase_mark(Cell)
   | erase_throw(Int)
@@ -37,6 +39,8 @@ fn parse_verb(word: Str) -> Verb {
     else fail Mistake.unknown_verb(word)
 }
 
+fn parse_landings(words: [Str]) -> List<Landing> { words.map(word => notation.parse_landing(word)) }
+
 // Returns none for a blank line.
 pub fn parse(line: Str) -> Command? {
   lowered = line.lower_ascii()
@@ -44,7 +48,9 @@ pub fn parse(line: Str) -> Command? {
   verb = parse_verb(try words.first())
   match (verb, words[1..]) {
     (:mark, [_, ..]) => :mark(words[1..].map(word => notation.parse_bounce(word)))
-    (:throw, [_, ..]) => :throw(words[1..].map(word => notation.parse_landing(word)))
+    (:throw, [_, ..]) => :throw(parse_landings(words[1..]))
+    (:add, [first, _, ..]) if notation.parse_number(first) is some(number) =>
+      :add(number, parse_landings(words[2..]))
     (:split, [word]) if notation.parse_number(word) is some(number) => :split(number)
     (:erase, [word]) if notation.parse_number(word) is some(number) => :erase_throw(number)
     (:erase, [word]) => :erase_mark(notation.parse_cell(word))

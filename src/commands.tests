@@ -50,3 +50,9 @@ test "a split takes one throw's number" {
   expect parse("split 12") == Command.split(12)
   expect parse(each("split", "split c3", "split -1", "split 1 2")) fails Mistake.misused(:split)
 }
+
+test "an add takes a throw's number, and then bounces as a throw does" {
+  some(:throw(landings)) = parse("throw s7 s15:1") else panic("this is a throw")
+  expect parse("add 12 s7 s15:1") == Command.add(12, landings)
+  expect parse(each("add", "add 1", "add c3:5", "add c3:5 z3:1")) fails Mistake.misused(:add)
+}

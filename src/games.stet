@@ -20,7 +20,8 @@ pub type Game {
 pub type Move =
   | throw(Throw)
   | mark(List<Bounce>)
-  | split(number: Int)  // Throws are numbered from 1.
+  | add(number: Int, List<Bounce>)  // Throws are numbered from 1.
+  | split(number: Int)
   | erase_throw(number: Int)
   | erase_mark(Cell)
 
@@ -66,21 +67,35 @@ pub spec fn bounces_of(game: Game, number: Int) -> [Bounce] {
   if 1 <= number <= game.thrown.size { game.thrown[number - 1].bounces } else { [] }
 }
 
-// A move is refused only if it's about something that isn't there.
+pub spec fn with_added(game: Game, number: Int, added: [Bounce]) -> [Bounce] {
+  throws.by_radius(bounces_of(game, number) + added)
+}
+
+// A move is refused only if it's about something that isn't there, or would leave a throw illegal.
 pub spec fn allows(game: Game, move: Move) -> Bool {
   match move {
     :throw(_) | :mark(_) => true
+    :add(number, bounces) =>
+      1 <= number <= game.thrown.size and throws.is_legal(with_added(game, number, bounces))
     :split(number) | :erase_throw(number) => 1 <= number <= game.thrown.size
     :erase_mark(cell) => is_on(game.marks, cell)
   }
 }
 
-spec fn throws_after(thrown: [Throw], move: Move) -> [Throw] {
+spec fn are_throws_after(after: [Throw], game: Game, move: Move) -> Bool {
+  thrown = game.thrown
   match move {
-    :throw(throw) => thrown + [throw]
+    :throw(throw) => after == thrown + [throw]
+    :add(number, bounces) => after.size == thrown.size and every i in 0..thrown.size {
+      if i == number - 1 {
+        after[i].bounces == with_added(game, number, bounces)
+      } else {
+        after[i] == thrown[i]
+      }
+    }
     :split(number) | :erase_throw(number) if 1 <= number <= thrown.size =>
-      thrown[..number - 1] + thrown[number..]
-    else => thrown
+      after == thrown[..number - 1] + thrown[number..]
+    else => after == thrown
   }
 }
 
@@ -88,7 +103,7 @@ spec fn throws_after(thrown: [Throw], move: Move) -> [Throw] {
 pub spec fn names(move: Move, ring: Bounce) -> Bool {
   match move {
     :throw(throw) => throw.bounces.has(ring)
-    :mark(bounces) => bounces.has(ring)
+    :mark(bounces) | :add(_, bounces) => bounces.has(ring)
     :split(_) | :erase_throw(_) | :erase_mark(_) => false
   }
 }
@@ -96,7 +111,7 @@ pub spec fn names(move: Move, ring: Bounce) -> Bool {
 spec fn puts_ring_on(game: Game, move: Move, cell: Cell) -> Bool {
   match move {
     :throw(throw) => is_on(throw.bounces, cell)
-    :mark(bounces) => is_on(bounces, cell)
+    :mark(bounces) | :add(_, bounces) => is_on(bounces, cell)
     :split(number) => is_on(bounces_of(game, number), cell)
     :erase_throw(_) | :erase_mark(_) => false
   }
@@ -127,7 +142,7 @@ spec fn clears_mark(game: Game, move: Move, cell: Cell) -> Bool {
 // All that a move does to a game.
 pub spec fn leads_to(before: Game, move: Move, after: Game) -> Bool {
   after.pond == before.pond
-    and after.thrown == throws_after(before.thrown, move)
+    and are_throws_after(after.thrown, before, move)
     and (every ring: Bounce {
       after.named.has(ring) == (before.named.has(ring) or names(move, ring))
     })
@@ -156,13 +171,24 @@ pub fn Game.play(edit self, move: Move) {
     every bounce in bounces { @named.has(bounce) }
   }
 
+  claim if succeeds and move is :add(number, bounces) {
+    every bounce in bounces_of(old self, number) + bounces {
+      bounces_of(self, number).has(bounce) and @named.has(bounce)
+    }
+  }
+
   claim if succeeds and @is_won() { @marks.is_empty() }
 
   match move {
     :throw(throw) => {
-      @marks.retain(mark => not throw.bounces.any(bounce => bounce.cell == mark.cell))
-      @named.extend(throw.bounces)
+      @name_and_unmark(throw.bounces)
       @thrown.push(throw)
+    }
+    :add(number, bounces) => {
+      at = @throw_index(number)
+      longer = Throw.of(throws.widest_first(@thrown[at].bounces + bounces))
+      @name_and_unmark(bounces)
+      @thrown[at] = longer
     }
     :mark(bounces) => @mark(bounces)
     :split(number) => {
@@ -178,6 +204,12 @@ pub fn Game.play(edit self, move: Move) {
 
   // A forgotten mark mustn't ripple the pond that the throws have just made flat.
   if @is_won() { @marks.clear() }
+}
+
+// What happens to bounces as they go into a throw.
+fn Game.name_and_unmark(edit self, bounces: [Bounce]) {
+  @marks.retain(mark => not bounces.any(bounce => bounce.cell == mark.cell))
+  @named.extend(bounces)
 }
 
 fn Game.mark(edit self, bounces: [Bounce]) {

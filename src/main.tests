@@ -85,6 +85,9 @@ type Steps = List<Step> where it.size <= 24
 type Step =
   | throw(stone: Pick, Slip)
   | join_marks(stone: Pick)
+  | throw_all_but(bounce: Pick)
+  | add(bounce: Pick, Slip)
+  | add_mark(ThrowNumber, bounce: Pick)
   | mark(bounce: Pick, Slip)
   | mark_all
   | split(ThrowNumber)
@@ -103,6 +106,10 @@ fn slipped(ring: Ring, slip: Slip) -> Ring {
   }
 }
 
+fn rest_of_stone(stones: [List<Ring>], ring: Ring) -> List<Ring> {
+  stones.filter(stone => stone.has(ring))[0].filter(each => each != ring)
+}
+
 // Returns the line to type, and what should be printed for it.
 fn take_step(edit plain: Model, stones: [List<Ring>], step: Step) -> (Text, Text) {
   bounces = stones.flat_map(stone => stone)
@@ -114,6 +121,21 @@ fn take_step(edit plain: Model, stones: [List<Ring>], step: Step) -> (Text, Text
     :join_marks(pick) => {
       cells = stones[pick % stones.size].map(ring => ring.cell())
       ("throw {cells.join(" ")}", plain.join_marks(cells))
+    }
+    :throw_all_but(pick) => {
+      rings = rest_of_stone(stones, bounces[pick % bounces.size])
+      ("throw {model.names(rings)}", plain.throw(rings))
+    }
+    :add(pick, slip) => {
+      // This goes for the throw that lacks just that bounce, if there is one.
+      bounce = bounces[pick % bounces.size]
+      number = 1 + (plain.thrown.find(rest_of_stone(stones, bounce)) else 0)
+      ring = slipped(bounce, slip)
+      ("add {number} {ring.name()}", plain.add(number, [ring]))
+    }
+    :add_mark(number, pick) => {
+      cell = bounces[pick % bounces.size].cell()
+      ("add {number} {cell}", plain.add_marks(number, [cell]))
     }
     :mark(pick, slip) => {
       ring = slipped(bounces[pick % bounces.size], slip)
@@ -202,6 +224,28 @@ test "hints around a wrong guess print what the model does" with scenarios {
     :hint,
     :hint,
   ]))
+}
+
+test "a throw that's built bit by bit prints what the model does" with scenarios {
+  with_game(
+    () => for bounce in 0..4 {
+      expect_same_as_model(:hard, 42, [
+        :add(bounce, :exact),
+        :throw_all_but(bounce),
+        :throw(1, :exact),
+        :add_mark(1, bounce),
+        :add(bounce, :mirrored),
+        :add(bounce, :too_wide),
+        :hint,
+        :mark_all,
+        :add_mark(2, bounce),
+        :add_mark(1, bounce),
+        :hint,
+        :split(1),
+        :hint,
+      ])
+    }
+  )
 }
 
 test "any game prints what the model does" (level: Level, number: u32, steps: Steps)

@@ -47,13 +47,14 @@ fn numbered(thrown: [Throw]) -> List<Text> {
 const join_marks = "Every ripple is explained. To finish, join your marks into throws."
 
 // Part of a stone's path can be a legal throw, and then the rest may be too short to make another.
-const redo_throw = "If a mark belongs in one of your throws, erase that throw and make it again."
+const change_throw =
+  "If a mark belongs in one of your throws, use add. To regroup a throw, use split."
 
 fn progress(game: Game) -> Text {
   if game.is_won() { return "The pond is flat. You've read the ripples!" }
   match game.leftover().rippled_cells() {
     0 if game.thrown.is_empty() => join_marks
-    0 => "{join_marks}\n{redo_throw}"
+    0 => "{join_marks}\n{change_throw}"
     cells => "Unexplained: {cells.with_noun("cell")}."
   }
 }
@@ -62,8 +63,7 @@ fn progress(game: Game) -> Text {
 pub fn status(game: Game) -> Text {
   var lines = numbered(game.thrown)
   if not game.marks.is_empty() {
-    // Widest first is the order in which a throw lists them.
-    lines.push("Marks: {bounce_names(game.marks.sorted_by(mark => -mark.radius))}")
+    lines.push("Marks: {bounce_names(throws.widest_first(game.marks))}")
   }
 
   lines.push(progress(game))

@@ -66,7 +66,7 @@ pub fn Model.look(self, news: Str = "") -> Text {
   progress = match heights(@hidden, placed).count(level => level != 0) {
     0 if @thrown.is_empty() => "Every ripple is explained. To finish, join your marks into throws."
     0 => "Every ripple is explained. To finish, join your marks into throws.\n"
-      + "If a mark belongs in one of your throws, erase that throw and make it again."
+      + "If a mark belongs in one of your throws, use add. To regroup a throw, use split."
     1 => "Unexplained: 1 cell."
     cells => "Unexplained: {cells} cells."
   }
@@ -88,27 +88,76 @@ pub fn Model.mark(edit self, rings: [Ring], news: Str = "") -> Text {
   @look(news)
 }
 
-// The cells have to be a legal path, since only the radii are judged.
-pub fn Model.throw(edit self, rings: [Ring]) -> Text {
+// A hop, as the shortest step that it's made of and the number of those steps.
+fn hop(from: Ring, to: Ring) -> ((Int, Int), Int) {
+  (across, down) = (to.column - from.column, to.row - from.row)
+  steps = across.abs().gcd(down.abs())
+  if steps == 0 { ((0, 0), 0) } else { ((across / steps, down / steps), steps) }
+}
+
+fn foul(rings: [Ring]) -> Text? {
+  if rings.size < 3 { return "A throw needs at least 3 bounces.\n" }
+  for i in 2..rings.size {
+    (way, length) = hop(rings[i - 2], rings[i - 1])
+    (next_way, next_length) = hop(rings[i - 1], rings[i])
+    (from, to) = (rings[i - 1].cell(), rings[i].cell())
+    if length == 0 or next_length == 0 {
+      return "A stone moves on, so it can't bounce twice at {from}.\n"
+    }
+
+    if next_way != way {
+      return "A stone travels straight, but this one turns at {from}.\n"
+    }
+
+    if next_length >= length {
+      return "The hop to {to} has to be shorter than the one before.\n"
+    }
+  }
+
   for i in 1..rings.size {
     if rings[i].radius >= rings[i - 1].radius {
       return "The ring at {rings[i].cell()} has to be narrower than the one before.\n"
     }
   }
 
+  none
+}
+
+pub fn Model.throw(edit self, rings: [Ring]) -> Text {
+  if foul(rings) is some(refusal) { return refusal }
   for ring in rings { @make_room_for(ring) }
   @thrown.push(rings)
   @look()
 }
 
+fn Model.missing_radius(self, cells: [Text]) -> Text? {
+  cell = try cells.first_where(each => ring_on(@marks, each) is none)
+  "{cell} needs a radius, as in {cell}:3.\n"
+}
+
+fn Model.marks_on(self, cells: [Text]) -> List<Ring> {
+  cells.filter_map(cell => ring_on(@marks, cell))
+}
+
 pub fn Model.join_marks(edit self, cells: [Text]) -> Text {
-  var rings = List<Ring>()
-  for cell in cells {
-    mark = ring_on(@marks, cell) else return "{cell} needs a radius, as in {cell}:3.\n"
-    rings.push(mark)
+  @missing_radius(cells) else @throw(@marks_on(cells))
+}
+
+pub fn Model.add(edit self, number: Int, rings: [Ring]) -> Text {
+  var whole = @thrown.get(number - 1) else return "You have no throw {number}.\n"
+  for ring in rings {
+    whole.insert(whole.count(each => each.radius >= ring.radius), ring)
   }
 
-  @throw(rings)
+  if foul(whole) is some(refusal) { return refusal }
+  for ring in rings { @make_room_for(ring) }
+  @thrown[number - 1] = whole
+  @look()
+}
+
+pub fn Model.add_marks(edit self, number: Int, cells: [Text]) -> Text {
+  if @thrown.get(number - 1) is none { return "You have no throw {number}.\n" }
+  @missing_radius(cells) else @add(number, @marks_on(cells))
 }
 
 pub fn Model.split(edit self, number: Int) -> Text {

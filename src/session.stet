@@ -55,9 +55,34 @@ spec fn are_as_typed(bounces: [Bounce], landings: [Landing], marks: [Bounce]) ->
   }
 }
 
+fn with_radii(game: Game, landings: [Landing]) -> List<Bounce> {
+  claim if succeeds { are_as_typed(result, landings, game.marks) }
+
+  // A cell holds one mark, so there's no other way to read the line that might be legal.
+  claim every other: List<Bounce> {
+    if are_as_typed(other, landings, game.marks) { succeeds and other == result }
+  }
+
+  landings.map(landing => with_radius(game, landing))
+}
+
+// Whether the command asks for these bounces to be judged as a throw.
+spec fn proposes(game: Game, command: Command, bounces: [Bounce]) -> Bool {
+  match command {
+    :throw(landings) => are_as_typed(bounces, landings, game.marks)
+    :add(number, landings) => any added: List<Bounce> {
+      are_as_typed(added, landings, game.marks) and bounces == games.with_added(game, number, added)
+    }
+    else => false
+  }
+}
+
 spec fn can_obey(game: Game, command: Command) -> Bool {
   match command {
     :throw(landings) => any throw: Throw { are_as_typed(throw.bounces, landings, game.marks) }
+    :add(number, landings) => any bounces: List<Bounce> {
+      are_as_typed(bounces, landings, game.marks) and games.allows(game, :add(number, bounces))
+    }
     :split(number) => games.allows(game, :split(number))
     :erase_mark(cell) => games.allows(game, :erase_mark(cell))
     :erase_throw(number) => games.allows(game, :erase_throw(number))
@@ -72,6 +97,10 @@ spec fn obeys(before: Game, command: Command, after: Game) -> Bool {
     :throw(landings) => after.thrown.last() is some(throw)
       and are_as_typed(throw.bounces, landings, before.marks)
       and leads_to(before, :throw(throw), after)
+    :add(number, landings) => any bounces: List<Bounce> {
+      are_as_typed(bounces, landings, before.marks)
+        and leads_to(before, :add(number, bounces), after)
+    }
     :split(number) => leads_to(before, :split(number), after)
     :erase_mark(cell) => leads_to(before, :erase_mark(cell), after)
     :erase_throw(number) => leads_to(before, :erase_throw(number), after)
@@ -83,8 +112,14 @@ spec fn obeys(before: Game, command: Command, after: Game) -> Bool {
 spec fn is_right_picture(picture: Surface?, before: Game, command: Command, after: Game) -> Bool {
   match command {
     :hint if hints.choose(before) is not :bounce(_) => picture is none
-    :mark(_) | :throw(_) | :split(_) | :erase_mark(_) | :erase_throw(_) | :hint | :look =>
-      picture is some(shown) and games.is_leftover(shown, after)
+    :mark(_)
+      | :throw(_)
+      | :add(_, _)
+      | :split(_)
+      | :erase_mark(_)
+      | :erase_throw(_)
+      | :hint
+      | :look => picture is some(shown) and games.is_leftover(shown, after)
     :picture => picture == after.pond.picture
     :ring(radius) => picture is some(shown) and every cell: Cell {
       shown.at(cell) == Bounce { cell: middle, radius }.height_at(cell)
@@ -100,15 +135,10 @@ fn carry_out(edit game: Game, command: Command) -> Reply {
 
   match command {
     :mark(bounces) => play(edit game, :mark(bounces))
-    :throw(landings) => {
-      bounces = landings.map(landing => with_radius(game, landing))
-
-      // A cell holds one mark, so there's no other way to read the line that might be legal.
-      prove every other: Throw {
-        if are_as_typed(other.bounces, landings, game.marks) { other.bounces == bounces }
-      }
-
-      play(edit game, :throw(Throw.of(bounces)))
+    :throw(landings) => play(edit game, :throw(Throw.of(with_radii(game, landings))))
+    :add(number, landings) => {
+      _ = game.throw_index(number)  // A missing throw is reported before a missing radius.
+      play(edit game, :add(number, with_radii(game, landings)))
     }
     :split(number) => play(edit game, :split(number))
     :erase_mark(cell) => play(edit game, :erase_mark(cell))
@@ -135,8 +165,8 @@ pub fn respond(edit game: Game, line: Str) -> Reply {
   claim before messages.foul(foul) {
     any Throw.of(bounces) failed found {
       found == foul
-        and (commands.parse(line) catch _ { none }) is some(:throw(landings))
-        and are_as_typed(bounces, landings, (old game).marks)
+        and (commands.parse(line) catch _ { none }) is some(command)
+        and proposes(old game, command, bounces)
     }
   }
 

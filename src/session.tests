@@ -47,13 +47,13 @@ test "marks explain ripples, but only throws win" {
   expect respond(edit game, "throw u7 u13 u16").outcome == :won
 }
 
-test "a player whose last mark belongs on a throw is told to erase that throw" {
+test "a player whose last mark belongs on a throw is told to add it" {
   var game = game_hiding(["s7:6 s11:3 s14:2 s15:1"])
   _ = respond(edit game, "throw s7:6 s11:3 s14:2")
   expect respond(edit game, "mark s15:1").text
     == "Throw 1: s7:6 s11:3 s14:2\nMarks: s15:1\n"
       + "Every ripple is explained. To finish, join your marks into throws.\n"
-      + "If a mark belongs in one of your throws, erase that throw and make it again."
+      + "If a mark belongs in one of your throws, use add. To regroup a throw, use split."
 }
 
 // How much of a stone the player has thrown. The rest of it is marked.
@@ -63,6 +63,7 @@ test "once every ripple is explained, doing as the game says wins" (
   level: ponds.Level,
   number: u32,
   portions: [Portion; 4],
+  regroups: Bool,
 ) {
   pond = ponds.generate(level, number)
   var game = Game.new(pond)
@@ -80,12 +81,21 @@ test "once every ripple is explained, doing as the game says wins" (
     }
   }
 
-  // The player only erases a throw if they're told that they may have to.
-  may_erase = respond(edit game, "look").text.contains("erase that throw")
+  // The player only changes a throw if they're told that they may have to.
+  may_change = respond(edit game, "look").text.contains("use add. To regroup a throw, use split.")
   for stone in pond.hidden {
-    if stone.bounces.all(bounce => not game.marks.has(bounce)) { continue }
+    marked = stone.bounces.filter(bounce => game.marks.has(bounce))
+    if marked.is_empty() { continue }
     begun = game.thrown.find_where(throw => stone.bounces.has(throw.bounces[0]))
-    if may_erase and begun is some(at) { _ = respond(edit game, "erase {at + 1}") }
+    if may_change and begun is some(at) {
+      if not regroups {
+        _ = respond(edit game, "add {at + 1} {notation.bounce_names(marked)}")
+        continue
+      }
+
+      _ = respond(edit game, "split {at + 1}")
+    }
+
     _ = respond(edit game, "throw {notation.bounce_names(stone.bounces)}")
   }
 
@@ -130,6 +140,7 @@ test "a hint skips a bounce that was found in any way" {
     "throw p10:3 p14:2 p15:1;erase 1",
     "throw p10:3 p14:2 p15:1;split 1;erase p10",
     "throw p10:4 p14:2 p15:1;mark p10:3;split 1;erase p10",
+    "throw p1:5 p7:4 p11:1;add 1 p10:3;erase 1",
     "hint;erase p10",
   )
 
@@ -303,6 +314,84 @@ test "splitting a surplus throw wins, and leaves no marks" {
     Throw 1: p10:3 j10:2 h10:1
     Throw 2: u7:3 u13:2 u16:1
     The pond is flat. You've read the ripples!
+    """
+}
+
+test "an add is judged as a throw is, widest first" {
+  lines = "throw h5:5 m5:4 p5:3;mark r6:2;add 1 r6;add 1 s5:2;add 1 r5:3;add 2 r5;add 1 r5;add 1;"
+    + "add 1 r5:2 a5:9"
+  expect answers(:easy, 3, lines) == """
+    Throw 1: h5:5 m5:4 p5:3
+    Unexplained: 171 cells.
+    Throw 1: h5:5 m5:4 p5:3
+    Marks: r6:2
+    Unexplained: 168 cells.
+    A stone travels straight, but this one turns at p5.
+    The hop to s5 has to be shorter than the one before.
+    The ring at r5 has to be narrower than the one before.
+    You have no throw 2.
+    r5 needs a radius, as in r5:3.
+    Write it like this: add 1 c3:5
+    Throw 1: a5:9 h5:5 m5:4 p5:3 r5:2
+    Marks: r6:2
+    Unexplained: 180 cells.
+    """
+}
+
+test "a refused add reports its first fault, with equally wide rings as typed" {
+  (line, text) = each(
+    ("add 2 r5 z5", "\"z5\" isn't a cell. They run from a1 to x16."),
+    ("add 2 r5 q5:0", "\"0\" isn't a radius. It can be 1 to 9."),
+    ("add 0 r5:2", "You have no throw 0."),
+    ("add 1 a1:1 r5", "r5 needs a radius, as in r5:3."),
+    ("add 1 r5:2 s5:2", "The ring at s5 has to be narrower than the one before."),
+    ("add 1 s5:2 r5:2", "The hop to s5 has to be shorter than the one before."),
+    ("add 1 p5:3", "A stone moves on, so it can't bounce twice at p5."),
+  )
+
+  var game = sample_game()
+  _ = respond(edit game, "throw h5:5 m5:4 p5:3")
+  expect respond(edit game, line) == Reply { text, outcome: :refused }
+}
+
+test "an add replaces only the marks on the added cells, and its throw keeps its number" {
+  var game = sample_game()
+  for line in ["throw h5:5 m5:4 p5:3", "throw a1:3 d1:2 e1:1", "mark r5:7 s5:1 m5:6 c3:2"] {
+    _ = respond(edit game, line)
+  }
+
+  expect respond(edit game, "add 1 s5 r5:2").text
+    .starts_with("Throw 1: h5:5 m5:4 p5:3 r5:2 s5:1\nThrow 2: a1:3 d1:2 e1:1\nMarks: m5:6 c3:2\n")
+}
+
+test "adding the last bounce wins, and leaves no marks" {
+  var game = Game.new(ponds.generate(:hard, 42))
+  for path in ["s7:6 s14:2 s15:1", "e12:3 j7:2 n3:1", "n6:4 j8:3 h9:2", "d8:4 g5:3 h4:2"] {
+    _ = respond(edit game, "throw {path}")
+  }
+
+  _ = respond(edit game, each("mark s11:3", "mark s11:3 a1:4"))
+  last = respond(edit game, "a 1 s11")
+  expect last.outcome == :won
+  expect last.text == """
+    Throw 1: s7:6 s11:3 s14:2 s15:1
+    Throw 2: e12:3 j7:2 n3:1
+    Throw 3: n6:4 j8:3 h9:2
+    Throw 4: d8:4 g5:3 h4:2
+    The pond is flat. You've read the ripples!
+    """
+}
+
+test "a bounce that was added stays found after its throw is erased" {
+  expect answers(:hard, 42, "throw s11:3 s14:2 s15:1;add 1 s7:6;erase 1;hint") == """
+    Throw 1: s11:3 s14:2 s15:1
+    Unexplained: 179 cells.
+    Throw 1: s7:6 s11:3 s14:2 s15:1
+    Unexplained: 130 cells.
+    Unexplained: 196 cells.
+    Hint: a stone bounced at n6:4. It's marked for you.
+    Marks: n6:4
+    Unexplained: 178 cells.
     """
 }
 

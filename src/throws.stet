@@ -91,6 +91,15 @@ pub fn Throw.of(bounces: [Bounce]) -> Throw {
   Throw { bounces }
 }
 
+pub spec fn by_radius(bounces: [Bounce]) -> [Bounce] { bounces.sorted_by(bounce => -bounce.radius) }
+
+// This is the only order in which the bounces might be a throw. Ties stay as they were.
+pub fn widest_first(bounces: [Bounce]) -> List<Bounce> {
+  claim result == by_radius(bounces)
+
+  bounces.sorted_by(bounce => -bounce.radius)
+}
+
 pub fn all_bounces(throws: [Throw]) -> List<Bounce> {
   // The claims about heights, wins and hints all rely on this to lose no bounce and to add none.
   claim every bounce: Bounce {
