@@ -43,6 +43,9 @@ be a legal throw. As in `throw`, a marked cell needs no radius.
 
 `split 1` takes back throw 1 and marks its bounces, so that you can regroup them.
 
+`centers` draws the grid without heights, so that rings in line are easy to see. A marked cell shows the
+mark's radius, as `3`, and any other cell with a thrown bounce shows its lowest throw number, as `#1`.
+
 ## What's proved
 The proofs begin once your line has been read as a command. They end at the heights, hint or foul that
 answers it, before that's turned into text.

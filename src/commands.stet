@@ -10,6 +10,7 @@ pub table Verb | short: Str | usage: Str           | purpose: Str {
   erase        | "e"        | "erase c3"           | "take back a mark, or a throw by its number"
   hint         | "h"        | "hint"               | "mark one bounce that you haven't found"
   look         | "l"        | "look"               | "show the ripples that are still unexplained"
+  centers      | "c"        | "centers"            | "show where your marks and throws lie"
   picture      | "p"        | "picture"            | "show the picture as it was at the start"
   ring         | "r"        | "ring 4"             | "show what one ring of radius 4 looks like"
   help         | "?"        | "help"               | "show the rules and this list"
@@ -26,6 +27,7 @@ pub type Command =
   | erase_throw(Int)
   | hint
   | look
+  | centers
   | picture
   | ring(Radius)
   | help
@@ -56,6 +58,7 @@ pub fn parse(line: Str) -> Command? {
     (:erase, [word]) => :erase_mark(notation.parse_cell(word))
     (:hint, []) => :hint
     (:look, []) => :look
+    (:centers, []) => :centers
     (:picture, []) => :picture
     (:ring, [word]) => :ring(notation.parse_radius(word))
     (:help, []) => :help

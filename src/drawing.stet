@@ -1,6 +1,9 @@
 // Draws the water as lines of text.
+import ./games { Center }
 import ./notation { column_name }
-import ./water { Cell, Surface }
+import ./water { Cell, Grid, Surface }
+
+pub type Picture = heights(Surface) | centers(Grid<Center>)
 
 // A lone sign stands for 1 or -1, which keeps the rings easy to see.
 fn height_text(height: Int) -> Text {
@@ -23,28 +26,48 @@ table color(height: Int) -> Str {
   else => "1;34"
 }
 
-fn cell_text(height: Int, width: Size, ink: Ink) -> Text {
-  text = height_text(height).pad_start(width)
+// What one cell shows.
+data Symbol { text: Text, color: Text }
+
+fn height_symbol(height: Int) -> Symbol {
+  Symbol { text: height_text(height), color: color(height) }
+}
+
+const bold = "1"
+
+fn symbol_at(picture: Picture, cell: Cell) -> Symbol {
+  match picture {
+    :heights(surface) => height_symbol(surface.at(cell))
+    :centers(centers) => match centers.at(cell) {
+      :mark(radius) => Symbol { text: "{radius}", color: bold }
+      :throw(number) => Symbol { text: "#{number}", color: bold }
+      :nothing => height_symbol(0)
+    }
+  }
+}
+
+fn cell_text(symbol: Symbol, width: Size, ink: Ink) -> Text {
+  text = symbol.text.pad_start(width)
   match ink {
     :plain => text
-    :colored => "\u{1b}[{color(height)}m{text}\u{1b}[0m"
+    :colored => "\u{1b}[{symbol.color}m{text}\u{1b}[0m"
   }
 }
 
 // Every cell is as wide as the widest needs, so that the columns always line up.
-fn cell_width(surface: Surface) -> Size {
+fn cell_width(picture: Picture) -> Size {
   var widest = 2
   for row in 0..water.depth {
     for column in 0..water.width {
-      widest = max(widest, height_text(surface.at(Cell { column, row })).size)
+      widest = max(widest, symbol_at(picture, Cell { column, row }).text.size)
     }
   }
 
   widest + 1
 }
 
-pub fn draw(surface: Surface, ink: Ink = :plain) -> Text {
-  width = cell_width(surface)
+pub fn draw(picture: Picture, ink: Ink = :plain) -> Text {
+  width = cell_width(picture)
   var heading = "  "
   for column in 0..water.width { heading.add(column_name(column).pad_start(width)) }
 
@@ -52,7 +75,7 @@ pub fn draw(surface: Surface, ink: Ink = :plain) -> Text {
   for row in 0..water.depth {
     var line = "{row + 1}".pad_start(2)
     for column in 0..water.width {
-      line.add(cell_text(surface.at(Cell { column, row }), width, ink))
+      line.add(cell_text(symbol_at(picture, Cell { column, row }), width, ink))
     }
 
     lines.push("{line}  {row + 1}")

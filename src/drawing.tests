@@ -3,7 +3,7 @@ import ./water { Bounce }
 const corner = Bounce { cell: Cell { column: 1, row: 0 }, radius: 1 }
 
 test "a picture has its labels on all four sides" {
-  lines = draw(Surface.of([corner])).lines().map(line => copy line)
+  lines = draw(:heights(Surface.of([corner]))).lines().map(line => copy line)
   expect lines.size == 18
   expect lines[0] == "    a  b  c  d  e  f  g  h  i  j  k  l  m  n  o  p  q  r  s  t  u  v  w  x"
   expect lines[1] == " 1  +  -  +  .  .  .  .  .  .  .  .  .  .  .  .  .  .  .  .  .  .  .  .  .  1"
@@ -11,8 +11,8 @@ test "a picture has its labels on all four sides" {
 }
 
 test "the cells widen for heights of two digits" {
-  expect draw(Surface.of(List.filled(2, corner))).contains("\n 1 +2 -2 +2  .  .")
-  expect draw(Surface.of(List.filled(12, corner))).contains("\n 1 +12 -12 +12   .   .")
+  expect draw(:heights(Surface.of(List.filled(2, corner)))).contains("\n 1 +2 -2 +2  .  .")
+  expect draw(:heights(Surface.of(List.filled(12, corner)))).contains("\n 1 +12 -12 +12   .   .")
 }
 
 test "the columns line up wherever the one widest height is" {
@@ -20,7 +20,7 @@ test "the columns line up wherever the one widest height is" {
 
   // The wider rings' troughs cancel half of the crest, which leaves two digits only in the middle.
   rings = List.filled(10, Bounce { cell, radius: 1 }) + List.filled(5, Bounce { cell, radius: 2 })
-  picture = draw(Surface.of(rings))
+  picture = draw(:heights(Surface.of(rings)))
   expect picture.starts_with("     a   b   c")
   for row in 1..=water.depth {
     expect picture.lines()[row][2 + 4 * water.width..] == "  {row}"
@@ -29,7 +29,7 @@ test "the columns line up wherever the one widest height is" {
 
 test "every height reads back from the drawing" (bounces: List<Bounce>) {
   surface = Surface.of(bounces)
-  picture = draw(surface)
+  picture = draw(:heights(surface))
   for row in 0..water.depth {
     words = picture.lines()[row + 1].words().list()
     for column in 0..water.width {
@@ -48,16 +48,27 @@ test "every height reads back from the drawing" (bounces: List<Bounce>) {
 
 test "color changes nothing but the color" (bounces: List<Bounce>) {
   surface = Surface.of(bounces)
-  var stripped = draw(surface, :colored)
+  var stripped = draw(:heights(surface), :colored)
   for code in ["0", "2", "33", "36", "1;31", "1;34"] {
     stripped = stripped.replace("\u{1b}[{code}m", "")
   }
 
-  expect stripped == draw(surface)
+  expect stripped == draw(:heights(surface))
 }
 
 test "crests are warm, troughs are cool and flat water is dim" {
   (rings, crest, trough) = each((1, "33m  +", "36m  -"), (2, "1;31m +2", "1;34m -2"))
   cells = [crest, trough, crest, "2m  ."].map(cell => "\u{1b}[{cell}\u{1b}[0m").join("")
-  expect draw(Surface.of(List.filled(rings, corner)), :colored).contains("\n 1{cells}")
+  expect draw(:heights(Surface.of(List.filled(rings, corner))), :colored).contains("\n 1{cells}")
+}
+
+test "centers are bold, among dim dots" {
+  centers = Grid<Center>.of(cell => match cell.column {
+    0 => :mark(3)
+    1 => :throw(1)
+    else => :nothing
+  })
+
+  expect draw(:centers(centers), :colored)
+    .contains("\n 1\u{1b}[1m  3\u{1b}[0m\u{1b}[1m #1\u{1b}[0m\u{1b}[2m  .\u{1b}[0m")
 }

@@ -95,6 +95,7 @@ type Step =
   | erase_throw(ThrowNumber)
   | hint
   | look
+  | centers
   | picture
 
 fn slipped(ring: Ring, slip: Slip) -> Ring {
@@ -150,6 +151,7 @@ fn take_step(edit plain: Model, stones: [List<Ring>], step: Step) -> (Text, Text
     :erase_throw(number) => ("erase {number}", plain.erase_throw(number))
     :hint => ("hint", plain.hint())
     :look => ("look", plain.look())
+    :centers => ("centers", plain.centers())
     :picture => ("picture", model.picture(bounces) + "The picture as it was at the start.\n")
   }
 }
@@ -185,6 +187,7 @@ test "a game with every kind of step prints what the model does" with scenarios 
     :throw(0, :too_narrow),
     :hint,
     :picture,
+    :centers,
     :join_marks(3),
     :mark_all,
     :hint,
@@ -204,6 +207,7 @@ test "a game with every kind of step prints what the model does" with scenarios 
     :split(3),
     :split(1),
     :join_marks(0),
+    :centers,
     :join_marks(2),
     :join_marks(3),
   ]))

@@ -22,12 +22,16 @@ fn heights(added: [Ring], removed: [Ring]) -> List<Int> {
   List.filled_by(24 * 16, i => height(added, i % 24, i / 24) - height(removed, i % 24, i / 24))
 }
 
-pub fn picture(added: [Ring], removed: [Ring] = []) -> Text {
-  symbols = heights(added, removed).map(level => {
+fn height_symbols(added: [Ring], removed: [Ring]) -> List<Text> {
+  heights(added, removed).map(level => {
     sign = if level > 0 { "+" } else if level < 0 { "-" } else { "." }
     if level.abs() > 1 { "{sign}{level.abs()}" } else { "{sign}" }
   })
+}
 
+pub fn picture(added: [Ring], removed: [Ring] = []) -> Text { grid(height_symbols(added, removed)) }
+
+fn grid(symbols: [Text]) -> Text {
   width = if symbols.any(symbol => symbol.size > 2) { 4 } else { 3 }
   heading = letters.char_list().map(letter => "{letter}".pad_start(width)).join("")
   rows = List.filled_by(16, row => {
@@ -53,11 +57,10 @@ fn Model.thrown_rings(self) -> List<Ring> { @thrown.flat_map(rings => rings) }
 
 pub fn Model.is_won(self) -> Bool { heights(@hidden, @thrown_rings()).all(level => level == 0) }
 
-// `news` goes just under the picture.
-pub fn Model.look(self, news: Str = "") -> Text {
+fn Model.status(self) -> Text {
   throws = List.filled_by(@thrown.size, i => "Throw {i + 1}: {names(@thrown[i])}\n").join("")
   if @is_won() {
-    return "{picture([])}{throws}The pond is flat. You've read the ripples!\n"
+    return "{throws}The pond is flat. You've read the ripples!\n"
   }
 
   placed = @thrown_rings() + @marks
@@ -71,7 +74,25 @@ pub fn Model.look(self, news: Str = "") -> Text {
     cells => "Unexplained: {cells} cells."
   }
 
-  "{picture(@hidden, placed)}{news}{throws}{marks}{progress}\n"
+  "{throws}{marks}{progress}\n"
+}
+
+// `news` goes just under the picture.
+pub fn Model.look(self, news: Str = "") -> Text {
+  pond = if @is_won() { picture([]) } else { picture(@hidden, @thrown_rings() + @marks) }
+  "{pond}{news}{@status()}"
+}
+
+fn Ring.index(self) -> Int { 24 * @row + @column }
+
+pub fn Model.centers(self) -> Text {
+  var symbols: List<Text> = List.filled(24 * 16, ".")
+  for i, rings in reverse @thrown {
+    for ring in rings { symbols[ring.index()] = "#{i + 1}" }
+  }
+
+  for mark in @marks { symbols[mark.index()] = "{mark.radius}" }
+  grid(symbols) + @status()
 }
 
 fn Model.make_room_for(edit self, ring: Ring) {

@@ -1,5 +1,6 @@
 // Answers one line from the player. Nothing here reads or prints.
 import ./commands { Command }
+import ./drawing { Picture }
 import ./games { Game, Move, leads_to }
 import ./hints
 import ./messages
@@ -10,13 +11,13 @@ import ./water { Bounce, Cell, Surface }
 pub type Outcome = continues | refused | won | left
 
 // The picture, if there is one, goes above the text.
-pub data Reply { picture: Surface? = none, text: Text = "", outcome: Outcome = :continues }
+pub data Reply { picture: Picture? = none, text: Text = "", outcome: Outcome = :continues }
 
 const middle = Cell { column: water.width / 2 - 1, row: water.depth / 2 - 1 }
 
 fn look(game: Game) -> Reply {
   Reply {
-    picture: game.leftover(),
+    picture: :heights(game.leftover()),
     text: messages.status(game),
     outcome: if game.is_won() { :won } else { :continues },
   }
@@ -109,7 +110,7 @@ spec fn obeys(before: Game, command: Command, after: Game) -> Bool {
   }
 }
 
-spec fn is_right_picture(picture: Surface?, before: Game, command: Command, after: Game) -> Bool {
+spec fn is_right_picture(picture: Picture?, before: Game, command: Command, after: Game) -> Bool {
   match command {
     :hint if hints.choose(before) is not :bounce(_) => picture is none
     :mark(_)
@@ -119,9 +120,11 @@ spec fn is_right_picture(picture: Surface?, before: Game, command: Command, afte
       | :erase_mark(_)
       | :erase_throw(_)
       | :hint
-      | :look => picture is some(shown) and games.is_leftover(shown, after)
-    :picture => picture == after.pond.picture
-    :ring(radius) => picture is some(shown) and every cell: Cell {
+      | :look => picture is some(:heights(shown)) and games.is_leftover(shown, after)
+    :centers => picture is some(:centers(shown))
+      and every cell: Cell { games.is_center(shown.at(cell), after, cell) }
+    :picture => picture == Picture.heights(after.pond.picture)
+    :ring(radius) => picture is some(:heights(shown)) and every cell: Cell {
       shown.at(cell) == Bounce { cell: middle, radius }.height_at(cell)
     }
     :help | :give_up | :quit => picture is none
@@ -145,11 +148,15 @@ fn carry_out(edit game: Game, command: Command) -> Reply {
     :erase_throw(number) => play(edit game, :erase_throw(number))
     :hint => give_hint(edit game)
     :look => look(game)
-    :picture => Reply { picture: game.pond.picture, text: "The picture as it was at the start." }
+    :centers => Reply { picture: :centers(game.centers()), text: messages.status(game) }
+    :picture => Reply {
+      picture: :heights(game.pond.picture),
+      text: "The picture as it was at the start.",
+    }
     :ring(radius) => {
       bounce = Bounce { cell: middle, radius }
       Reply {
-        picture: Surface.of([bounce]),
+        picture: :heights(Surface.of([bounce])),
         text: "The ring {notation.bounce_name(bounce)} alone.",
       }
     }

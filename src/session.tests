@@ -11,7 +11,7 @@ fn sample_game() -> Game { game_hiding(["p10:3 j10:2 h10:1", "u7:3 u13:2 u16:1"]
 test "each throw leaves less to explain, and the last one wins" {
   var game = sample_game()
   first = respond(edit game, "throw u7:3 u13:2 u16:1")
-  expect first.picture == game_hiding(["p10:3 j10:2 h10:1"]).pond.picture
+  expect first.picture == Picture.heights(game_hiding(["p10:3 j10:2 h10:1"]).pond.picture)
   expect first.text == "Throw 1: u7:3 u13:2 u16:1\nUnexplained: 47 cells."
   expect first.outcome == :continues
   expect respond(edit game, "throw p10:3 j10:2 h10:1").outcome == :won
@@ -22,7 +22,7 @@ test "a wrong throw adds ripples, and erasing it can win" {
   _ = respond(edit game, "throw a1:3 d1:2 e1:1")
   _ = respond(edit game, "throw u7:3 u13:2 u16:1")
   expect respond(edit game, "throw p10:3 j10:2 h10:1").outcome == :continues
-  expect respond(edit game, "picture").picture == game.pond.picture
+  expect respond(edit game, "picture").picture == Picture.heights(game.pond.picture)
   expect respond(edit game, "erase 1").outcome == :won
 }
 
@@ -36,13 +36,13 @@ test "a throw is erased by its number, and the later ones move up" {
 test "marks explain ripples, but only throws win" {
   var game = sample_game()
   marked = respond(edit game, "mark h10:1 j10:2 p10:3 u7:3 u13:2 u16:1")
-  expect marked.picture == Surface.of([]) and marked.outcome == :continues
+  expect marked.picture == Picture.heights(Surface.of([])) and marked.outcome == :continues
   expect marked.text
     == "Marks: p10:3 u7:3 j10:2 u13:2 h10:1 u16:1\n"
       + "Every ripple is explained. To finish, join your marks into throws."
 
   joined = respond(edit game, "throw p10 j10 h10")
-  expect joined.picture == Surface.of([]) and joined.outcome == :continues
+  expect joined.picture == Picture.heights(Surface.of([])) and joined.outcome == :continues
   expect joined.text.starts_with("Throw 1: p10:3 j10:2 h10:1\nMarks: u7:3 u13:2 u16:1\n")
   expect respond(edit game, "throw u7 u13 u16").outcome == :won
 }
@@ -115,7 +115,7 @@ test "a forgotten mark doesn't spoil the win" {
   _ = respond(edit game, "mark a1:4")
   _ = respond(edit game, "throw u7:3 u13:2 u16:1")
   last = respond(edit game, "throw p10:3 j10:2 h10:1")
-  expect last.outcome == :won and last.picture == Surface.of([])
+  expect last.outcome == :won and last.picture == Picture.heights(Surface.of([]))
 }
 
 test "hints mark the bounces one at a time, widest first, and then run out" {
@@ -309,7 +309,7 @@ test "splitting a surplus throw wins, and leaves no marks" {
   }
 
   last = respond(edit game, "s 2")
-  expect last.outcome == :won and last.picture == Surface.of([])
+  expect last.outcome == :won and last.picture == Picture.heights(Surface.of([]))
   expect last.text == """
     Throw 1: p10:3 j10:2 h10:1
     Throw 2: u7:3 u13:2 u16:1
@@ -393,6 +393,28 @@ test "a bounce that was added stays found after its throw is erased" {
     Marks: n6:4
     Unexplained: 178 cells.
     """
+}
+
+fn drawn(reply: Reply) -> Text { drawing.draw(reply.picture else panic("nothing is drawn")) }
+
+test "centers shows a mark's radius, or else the lowest throw number, above the lines of look" {
+  var game = sample_game()
+  for line in ["throw p10:3 j10:2 h10:1", "throw p10:3 j10:2 g10:1", "mark j10:4 c3:2"] {
+    _ = respond(edit game, line)
+  }
+
+  reply = respond(edit game, "centers")
+  expect drawn(reply).lines()[10]
+    == "10  .  .  .  .  .  . #2 #1  .  4  .  .  .  .  . #1  .  .  .  .  .  .  .  .  10"
+  expect reply.text == respond(edit game, "look").text
+}
+
+test "centers widens its columns only for a throw number that shows" {
+  var game = sample_game()
+  for _ in 0..10 { _ = respond(edit game, "throw a1:3 d1:2 e1:1") }
+  expect drawn(respond(edit game, "c")).contains("\n 1 #1  .  . #1 #1  .  .")
+  _ = respond(edit game, "throw a1:3 d1:2 f1:1")
+  expect drawn(respond(edit game, "c")).contains("\n 1  #1   .   .  #1  #1 #11   .")
 }
 
 table Spot | cell: Str {
@@ -504,6 +526,8 @@ test "a refusal says what was wrong" {
     ("throw a1:3 d1 e1:1", "d1 needs a radius, as in d1:3."),
     ("ring 10", "\"10\" isn't a radius. It can be 1 to 9."),
     ("ring", "Write it like this: ring 4"),
+    ("split", "Write it like this: split 1"),
+    ("centers 1", "Write it like this: centers"),
     ("mark a1:3 d1", "d1 needs a radius, as in d1:3."),
     ("erase c3", "You have no mark at c3. To erase a throw, give its number."),
     ("erase 1", "You have no throw 1."),

@@ -104,3 +104,12 @@ pub fn Surface.minus(self, other: Surface) -> Surface {
 
 // How many cells aren't flat.
 pub fn Surface.rippled_cells(self) -> Size { @heights.count(height => height != 0) }
+
+// A value for every cell.
+pub type Grid<T> { values: List<T> } where values.size == width * depth
+
+pub fn Grid.of(value_at: fn(Cell) -> T) -> Grid<T> {
+  Grid { values: List.filled_by(width * depth, i => value_at(cell_at(i))) }
+}
+
+pub fn Grid.at(self, cell: Cell) -> read T { @values[cell.row * width + cell.column] }
