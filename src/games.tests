@@ -6,7 +6,8 @@ fn ring(column: Column, row: Row, radius: Radius) -> Bounce {
 }
 
 fn game_hiding(paths: [List<Bounce>]) -> Game {
-  Game.new(Pond.of(paths.map(path => Throw.of(path))) else panic("these throws make no pond"))
+  hidden = paths.map(path => Throw.of(path))
+  Game.new(Pond.of(:hard, hidden) else panic("these throws make no pond"))
 }
 
 test "the hidden throws win in any order, and not before the last" (level: Level, number: u32) {

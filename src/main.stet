@@ -57,7 +57,7 @@ fn play(level: Level, number: u32) {
   }
 
   var game = Game.new(ponds.generate(level, number)), input = io.stdin()
-  Console.print(messages.opening(level, number, game.pond))
+  Console.print(messages.opening(number, game.pond))
   show(Reply { picture: :heights(game.pond.picture), text: messages.first_advice })
   while input.read_line() is some(line) {
     reply = session.respond(edit game, line.utf8_lossy())

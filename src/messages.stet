@@ -4,11 +4,12 @@ import ./commands { Mistake, Verb }
 import ./games { Game, Refusal }
 import ./hints { Hint }
 import ./notation { Typo, bounce_name, bounce_names, cell_name }
-import ./ponds { Level, Pond }
+import ./ponds { Pond }
 import ./throws { Foul, Throw }
 import ./water
 
-pub fn opening(level: Level, number: u32, pond: Pond) -> Text {
+pub fn opening(number: u32, pond: Pond) -> Text {
+  level = pond.level
   stones = pond.hidden.size
   bounces = throws.all_bounces(pond.hidden).size
   """

@@ -10,7 +10,11 @@ pub table Level | stones: Size | max_bounces: Size | max_radius: Radius | has_sl
 }
 
 // A picture, and the throws that made it.
-pub type Pond { pub readonly hidden: List<Throw>, pub readonly picture: Surface }
+pub type Pond {
+  pub readonly level: Level,
+  pub readonly hidden: List<Throw>,
+  pub readonly picture: Surface,
+}
   claim every cell: Cell {
     @picture.at(cell) == throws.all_bounces(@hidden).sum(bounce => bounce.height_at(cell))
   }
@@ -21,13 +25,13 @@ pub type Pond { pub readonly hidden: List<Throw>, pub readonly picture: Surface 
   claim throws.all_bounces(@hidden).all_distinct(bounce => bounce.cell)
 
 // Returns none if two bounces share a cell, or the throws leave nothing to explain.
-pub fn Pond.of(hidden: [Throw]) -> Pond? {
-  claim if result is some(pond) { pond.hidden == hidden }
+pub fn Pond.of(level: Level, hidden: [Throw]) -> Pond? {
+  claim if result is some(pond) { pond.level == level and pond.hidden == hidden }
 
   bounces = throws.all_bounces(hidden)
   if Set.of(bounces.map(bounce => bounce.cell)).size != bounces.size { return none }
   picture = Surface.of(bounces)
-  if picture.is_flat() { none } else { Pond { hidden, picture } }
+  if picture.is_flat() { none } else { Pond { level, hidden, picture } }
 }
 
 const compass_steps = [(1, 0), (1, 1), (0, 1), (-1, 1), (-1, 0), (-1, -1), (0, -1), (1, -1)]
@@ -136,6 +140,7 @@ fn Pond.is_good_puzzle(self) -> Bool {
 }
 
 pub fn generate(level: Level, number: u32) -> Pond {
+  claim result.level == level
   claim result.hidden.size == level.stones
   claim every throw in result.hidden { suits(throw, level) }
 
@@ -143,6 +148,6 @@ pub fn generate(level: Level, number: u32) -> Pond {
   loop {
     var hidden = List<Throw>()
     for _ in 0..level.stones { hidden.push(random_throw(edit rng, level)) }
-    if Pond.of(hidden) is some(pond) and pond.is_good_puzzle() { return pond }
+    if Pond.of(level, hidden) is some(pond) and pond.is_good_puzzle() { return pond }
   }
 }

@@ -7,7 +7,9 @@ fn eastward(column: Column, row: Row) -> Throw {
   }))
 }
 
-fn is_good(hidden: [Throw]) -> Bool { Pond.of(hidden) is some(pond) and pond.is_good_puzzle() }
+fn is_good(hidden: [Throw]) -> Bool {
+  Pond.of(:hard, hidden) is some(pond) and pond.is_good_puzzle()
+}
 
 test "a pond keeps to its level" (level: Level, number: u32) {
   pond = generate(level, number)
@@ -74,7 +76,7 @@ test hidden_throws {
   :hard, 4294967295   => "q3:6 t9:2 u11:1, f12:3 h14:2 i15:1, r7:4 k14:3 j15:1, m9:6 r9:4 u9:1"
 }
 
-test "flat water is no puzzle" { expect Pond.of([]) is none }
+test "flat water is no puzzle" { expect Pond.of(:easy, []) is none }
 
 test "stones have to overlap, without sharing a cell or hiding a ring" {
   expect is_good([eastward(5, 5), eastward(7, 9)])

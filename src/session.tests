@@ -3,7 +3,7 @@ import ./ponds { Pond }
 // A game that hides these throws, each written as a player would.
 fn game_hiding(lines: [Str]) -> Game {
   hidden = lines.map(line => Throw.of(line.words().map(word => notation.parse_bounce(word))))
-  Game.new(Pond.of(hidden) else panic("these throws make no pond"))
+  Game.new(Pond.of(:hard, hidden) else panic("these throws make no pond"))
 }
 
 fn sample_game() -> Game { game_hiding(["p10:3 j10:2 h10:1", "u7:3 u13:2 u16:1"]) }
