@@ -38,6 +38,19 @@ is colored on a terminal, unless NO_COLOR is set.
 ## Working on one stone
 Each of these commands is also known by its first letter.
 
+`follow p10 j10:2` takes two or more bounces in any order, and `follow 1` takes those of throw 1. It lists
+every bounce that would make a legal throw with them, up to the largest radius that the opening gives.
+On a hard pond, `follow j4:4 p4:2` says:
+
+    One more bounce could join j4:4 p4:2.
+    Before: a4:5-6 b4:5-6 c4:5-6
+    Between: n4:3 o4:3
+    After: q4:1 r4:1 s4:1 t4:1 u4:1
+
+Above that it draws the leftover pond, with `*` at your cells and `?` at the listed ones. It goes by the
+rules alone, so it gives nothing away. It looks for just one more bounce: when nothing fits, your bounces
+may still belong to a stone that needs two or more others.
+
 `add 1 s7 s15:1` puts one or more bounces into throw 1, each where its radius belongs. The whole has to
 be a legal throw. As in `throw`, a marked cell needs no radius.
 

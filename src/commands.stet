@@ -4,6 +4,7 @@ import ./water { Bounce, Cell, Radius }
 
 pub table Verb | short: Str | usage: Str           | purpose: Str {
   mark         | "m"        | "mark c3:5"          | "pencil in a ring, to see what it explains"
+  follow       | "f"        | "follow c3 h3:3"     | "list where one more bounce fits (follow 1 for throw 1)"
   throw        | "t"        | "throw c3 h3:3 k3:2" | "propose a throw (a marked cell needs no radius)"
   add          | "a"        | "add 1 c3:5"         | "put one or more bounces into throw 1"
   split        | "s"        | "split 1"            | "turn throw 1 back into marks"
@@ -20,6 +21,8 @@ pub table Verb | short: Str | usage: Str           | purpose: Str {
 
 pub type Command =
   | mark(List<Bounce>)
+  | follow(List<Landing>)
+  | follow_throw(Int)
   | throw(List<Landing>)
   | add(number: Int, List<Landing>)
   | split(Int)
@@ -50,6 +53,8 @@ pub fn parse(line: Str) -> Command? {
   verb = parse_verb(try words.first())
   match (verb, words[1..]) {
     (:mark, [_, ..]) => :mark(words[1..].map(word => notation.parse_bounce(word)))
+    (:follow, [word]) if notation.parse_number(word) is some(number) => :follow_throw(number)
+    (:follow, [_, _, ..]) => :follow(parse_landings(words[1..]))
     (:throw, [_, ..]) => :throw(parse_landings(words[1..]))
     (:add, [first, _, ..]) if notation.parse_number(first) is some(number) =>
       :add(number, parse_landings(words[2..]))

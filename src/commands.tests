@@ -56,3 +56,11 @@ test "an add takes a throw's number, and then bounces as a throw does" {
   expect parse("add 12 s7 s15:1") == Command.add(12, landings)
   expect parse(each("add", "add 1", "add c3:5", "add c3:5 z3:1")) fails Mistake.misused(:add)
 }
+
+test "a follow takes one throw's number, or two or more bounces" {
+  some(:throw(landings)) = parse("throw p10 j10:2") else panic("this is a throw")
+  expect parse("follow p10 j10:2") == Command.follow(landings)
+  expect parse("follow 12") == Command.follow_throw(12)
+  expect parse(each("follow", "follow p10:3", "follow z3")) fails Mistake.misused(:follow)
+  expect parse("follow 1 c3") fails notation.Typo.not_a_cell("1")
+}

@@ -1,9 +1,10 @@
 // Draws the water as lines of text.
 import ./games { Center }
 import ./notation { column_name }
+import ./trails { Trail }
 import ./water { Cell, Grid, Surface }
 
-pub type Picture = heights(Surface) | centers(Grid<Center>)
+pub type Picture = heights(Surface) | trail(Surface, Trail) | centers(Grid<Center>)
 
 // A lone sign stands for 1 or -1, which keeps the rings easy to see.
 fn height_text(height: Int) -> Text {
@@ -26,8 +27,19 @@ table color(height: Int) -> Str {
   else => "1;34"
 }
 
+// No height has either of these colors.
+table Flag | sign: Str | color: Str {
+  given    | "*"       | "1;32"
+  fitting  | "?"       | "1;35"
+}
+
+fn flag_at(trail: Trail, cell: Cell) -> Flag? {
+  if trail.given.any(bounce => bounce.cell == cell) { return :given }
+  if trail.fitting.any(bounce => bounce.cell == cell) { :fitting } else { none }
+}
+
 // What one cell shows.
-data Symbol { text: Text, color: Text }
+data Symbol { text: Text, color: Text, flag: Flag? = none }
 
 fn height_symbol(height: Int) -> Symbol {
   Symbol { text: height_text(height), color: color(height) }
@@ -38,6 +50,10 @@ const bold = "1"
 fn symbol_at(picture: Picture, cell: Cell) -> Symbol {
   match picture {
     :heights(surface) => height_symbol(surface.at(cell))
+    :trail(surface, trail) => Symbol {
+      ..height_symbol(surface.at(cell)),
+      flag: flag_at(trail, cell),
+    }
     :centers(centers) => match centers.at(cell) {
       :mark(radius) => Symbol { text: "{radius}", color: bold }
       :throw(number) => Symbol { text: "#{number}", color: bold }
@@ -46,12 +62,18 @@ fn symbol_at(picture: Picture, cell: Cell) -> Symbol {
   }
 }
 
-fn cell_text(symbol: Symbol, width: Size, ink: Ink) -> Text {
-  text = symbol.text.pad_start(width)
+fn inked(take text: Text, code: Str, ink: Ink) -> Text {
   match ink {
     :plain => text
-    :colored => "\u{1b}[{symbol.color}m{text}\u{1b}[0m"
+    :colored => "\u{1b}[{code}m{text}\u{1b}[0m"
   }
+}
+
+// A flag takes the place of the space just before the text.
+fn cell_text(symbol: Symbol, width: Size, ink: Ink) -> Text {
+  flag = symbol.flag else return inked(symbol.text.pad_start(width), symbol.color, ink)
+  inked(flag.sign.pad_start(width - symbol.text.size), flag.color, ink)
+    + inked(symbol.text, symbol.color, ink)
 }
 
 // Every cell is as wide as the widest needs, so that the columns always line up.

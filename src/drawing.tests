@@ -72,3 +72,19 @@ test "centers are bold, among dim dots" {
   expect draw(:centers(centers), :colored)
     .contains("\n 1\u{1b}[1m  3\u{1b}[0m\u{1b}[1m #1\u{1b}[0m\u{1b}[2m  .\u{1b}[0m")
 }
+
+fn flagged(rings: Size) -> Picture {
+  fitting = Bounce { cell: Cell { column: 3, row: 0 }, radius: 1 }
+  :trail(Surface.of(List.filled(rings, corner)), Trail { given: [corner], fitting: [fitting] })
+}
+
+test "a flag replaces the space just before a height, however wide the cells are" {
+  expect draw(flagged(1)).contains("\n 1  + *-  + ?.  .")
+  expect draw(flagged(2)).contains("\n 1 +2*-2 +2 ?.  .")
+  expect draw(flagged(12)).contains("\n 1 +12*-12 +12  ?.   .")
+}
+
+test "flags have bold colors of their own, even on dim water" {
+  cells = ["1;32m *", "36m-", "33m  +", "1;35m ?", "2m."].map(cell => "\u{1b}[{cell}\u{1b}[0m")
+  expect draw(flagged(1), :colored).contains(cells.join(""))
+}

@@ -1,6 +1,8 @@
 // These tests run the real main on a simulated machine.
 import server/scenarios { CommandResult, becomes_true, run_command, start_command }
 import ./model { Model, Ring }
+import ./throws
+import ./water { Bounce }
 
 fn with_game(scene: fn()) { scenarios.run(main, autostart: false, scene) }
 
@@ -90,6 +92,10 @@ type Step =
   | add_mark(ThrowNumber, bounce: Pick)
   | mark(bounce: Pick, Slip)
   | mark_all
+  | follow_pair(bounce: Pick, other: Pick, Slip)
+  | follow_all_but(bounce: Pick)
+  | follow_marks_but(bounce: Pick)
+  | follow_throw(ThrowNumber)
   | split(ThrowNumber)
   | erase_mark(bounce: Pick)
   | erase_throw(ThrowNumber)
@@ -143,6 +149,19 @@ fn take_step(edit plain: Model, stones: [List<Ring>], step: Step) -> (Text, Text
       ("mark {ring.name()}", plain.mark([ring]))
     }
     :mark_all => ("mark {model.names(bounces)}", plain.mark(bounces))
+    :follow_pair(pick, other, slip) => {
+      rings = [bounces[pick % bounces.size], slipped(bounces[other % bounces.size], slip)]
+      ("follow {model.names(rings)}", plain.follow(rings))
+    }
+    :follow_all_but(pick) => {
+      rings = rest_of_stone(stones, bounces[pick % bounces.size]).reversed()
+      ("follow {model.names(rings)}", plain.follow(rings))
+    }
+    :follow_marks_but(pick) => {
+      cells = rest_of_stone(stones, bounces[pick % bounces.size]).map(ring => ring.cell())
+      ("follow {cells.join(" ")}", plain.follow_marks(cells))
+    }
+    :follow_throw(number) => ("follow {number}", plain.follow_throw(number))
     :split(number) => ("split {number}", plain.split(number))
     :erase_mark(pick) => {
       cell = bounces[pick % bounces.size].cell()
@@ -156,12 +175,16 @@ fn take_step(edit plain: Model, stones: [List<Ring>], step: Step) -> (Text, Text
   }
 }
 
-fn expect_same_as_model(level: Level, number: u32, steps: [Step]) {
-  stones = ponds.generate(level, number).hidden.map(throw => throw.bounces.map(bounce => {
-    Ring { column: bounce.cell.column, row: bounce.cell.row, radius: bounce.radius }
-  }))
+fn as_ring(bounce: Bounce) -> Ring {
+  Ring { column: bounce.cell.column, row: bounce.cell.row, radius: bounce.radius }
+}
 
-  var plain = Model { hidden: stones.flat_map(stone => stone) }, typed = ""
+fn expect_same_as_model(level: Level, number: u32, steps: [Step]) {
+  stones =
+    ponds.generate(level, number).hidden.map(throw => throw.bounces.map(bounce => as_ring(bounce)))
+
+  var plain = Model { hidden: stones.flat_map(stone => stone), max_radius: level.max_radius }
+  var typed = ""
   var expected = "Read the Ripples: {level.name} pond {number}\n"
     + "{stones.size} stones bounced {plain.hidden.size} times and sank. "
     + "No ring's radius is above {level.max_radius}.\n"
@@ -187,6 +210,10 @@ test "a game with every kind of step prints what the model does" with scenarios 
     :throw(0, :too_narrow),
     :hint,
     :picture,
+    :follow_pair(2, 0, :exact),
+    :follow_all_but(5),
+    :follow_marks_but(5),
+    :follow_throw(3),
     :centers,
     :join_marks(3),
     :mark_all,
@@ -235,7 +262,9 @@ test "a throw that's built bit by bit prints what the model does" with scenarios
     () => for bounce in 0..4 {
       expect_same_as_model(:hard, 42, [
         :add(bounce, :exact),
+        :follow_all_but(bounce),
         :throw_all_but(bounce),
+        :follow_throw(1),
         :throw(1, :exact),
         :add_mark(1, bounce),
         :add(bounce, :mirrored),
@@ -246,6 +275,7 @@ test "a throw that's built bit by bit prints what the model does" with scenarios
         :add_mark(1, bounce),
         :hint,
         :split(1),
+        :follow_marks_but(bounce),
         :hint,
       ])
     }
@@ -256,6 +286,17 @@ test "any game prints what the model does" (level: Level, number: u32, steps: St
     with scenarios {
   set_time_limit(120s)
   with_game(() => expect_same_as_model(level, number, steps))
+}
+
+test "following any two bounces prints what the model does" (level: Level, pair: [Bounce; 2])
+    with scenarios {
+  hidden = throws.all_bounces(ponds.generate(level, 3).hidden).map(bounce => as_ring(bounce))
+  rings = pair.map(bounce => as_ring(bounce))
+  expected = Model { hidden, max_radius: level.max_radius }.follow(rings)
+  with_game(() => {
+    result = run_command("--level {level.name} --pond 3", input: "follow {model.names(rings)}")
+    expect result.stdout.ends_with("Type help to learn how.\n{expected}")
+  })
 }
 
 test "a sample ring of any radius is drawn as the model draws it" with scenarios {

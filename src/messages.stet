@@ -6,7 +6,8 @@ import ./hints { Hint }
 import ./notation { Typo, bounce_name, bounce_names, cell_name }
 import ./ponds { Pond }
 import ./throws { Foul, Throw }
-import ./water
+import ./trails { Trail }
+import ./water { Bounce }
 
 pub fn opening(number: u32, pond: Pond) -> Text {
   level = pond.level
@@ -83,6 +84,35 @@ pub fn hint(given: Hint) -> Text {
   }
 
   "Hint: {advice}"
+}
+
+// Names each cell once, with the range of its radii.
+fn ranges(bounces: [Bounce]) -> Text {
+  names = bounces.chunks_by(bounce => bounce.cell).map(run => {
+    if run.size == 1 {
+      bounce_name(run[0])
+    } else {
+      "{bounce_name(run[0])}-{run[run.size - 1].radius}"
+    }
+  })
+
+  names.join(" ")
+}
+
+pub fn trail(found: Trail) -> Text {
+  Trail { given, fitting } = found
+  if fitting.is_empty() {
+    return "No single bounce makes a throw with {bounce_names(given)}."
+  }
+
+  groups = fitting.group_by(bounce => match given.count(each => each.radius > bounce.radius) {
+    0 => "Before"
+    wider if wider < given.size => "Between"
+    else => "After"
+  })
+
+  lines = groups.map((title, bounces) => "{title}: {ranges(bounces)}")
+  "One more bounce could join {bounce_names(given)}.\n{lines.join("\n")}"
 }
 
 pub fn solution(pond: Pond) -> Text {

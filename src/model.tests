@@ -31,12 +31,18 @@ fn height_symbols(added: [Ring], removed: [Ring]) -> List<Text> {
 
 pub fn picture(added: [Ring], removed: [Ring] = []) -> Text { grid(height_symbols(added, removed)) }
 
-fn grid(symbols: [Text]) -> Text {
+fn grid(symbols: [Text], flags: Map<Int, Char> = Map()) -> Text {
   width = if symbols.any(symbol => symbol.size > 2) { 4 } else { 3 }
+  flagged = List.filled_by(24 * 16, i => if flags.get(i) is some(flag) {
+    "{flag}{symbols[i]}"
+  } else {
+    symbols[i]
+  })
+
   heading = letters.char_list().map(letter => "{letter}".pad_start(width)).join("")
   rows = List.filled_by(16, row => {
     label = "{row + 1}"
-    cells = symbols[24 * row..24 * (row + 1)].map(symbol => symbol.pad_start(width)).join("")
+    cells = flagged[24 * row..24 * (row + 1)].map(symbol => symbol.pad_start(width)).join("")
     "{label.pad_start(2)}{cells}  {label}\n"
   })
 
@@ -46,6 +52,7 @@ fn grid(symbols: [Text]) -> Text {
 // Each method that stands for a command returns all that the command prints.
 pub data Model {
   hidden: List<Ring>,
+  max_radius: Int,
   thrown: List<List<Ring>> = [],
   marks: List<Ring> = [],
   ever_placed: List<Ring> = [],
@@ -179,6 +186,56 @@ pub fn Model.add(edit self, number: Int, rings: [Ring]) -> Text {
 pub fn Model.add_marks(edit self, number: Int, cells: [Text]) -> Text {
   if @thrown.get(number - 1) is none { return "You have no throw {number}.\n" }
   @missing_radius(cells) else @add(number, @marks_on(cells))
+}
+
+// The radii with which a ring on this cell makes a throw, when it goes in at `gap`.
+fn fitting_radii(given: [Ring], gap: Int, column: Int, row: Int, max_radius: Int) -> List<Int> {
+  var whole = copy given, radii = List<Int>()
+  whole.insert(gap, Ring { column, row, radius: 0 })
+  for radius in 1..=max_radius {
+    whole[gap].radius = radius
+    if given.count(ring => ring.radius > radius) == gap and foul(whole) is none {
+      radii.push(radius)
+    }
+  }
+
+  radii
+}
+
+pub fn Model.follow(self, rings: [Ring]) -> Text {
+  given = rings.sorted_by(ring => -ring.radius)
+  var flags = Map.of(given, ring => (ring.index(), '*')), groups = Map<Text, Text>()
+  for gap in 0..=given.size {
+    title = if gap == 0 { "Before" } else if gap == given.size { "After" } else { "Between" }
+
+    // The pond is scanned from the corner that the stone is leaving.
+    for i in 0..24 * 16 {
+      column = if given[1].column < given[0].column { 23 - i % 24 } else { i % 24 }
+      row = if given[1].row < given[0].row { 15 - i / 24 } else { i / 24 }
+      radii = fitting_radii(given, gap, column, row, @max_radius)
+      ring = Ring { column, row, radius: radii.first() else continue }
+      widest = if radii.size > 1 { "-{radii[radii.size - 1]}" } else { "" }
+      groups.get_or_insert(title, "") += " {ring.name()}{widest}"
+      flags[ring.index()] = '?'
+    }
+  }
+
+  if groups.is_empty() {
+    return "No single bounce makes a throw with {names(given)}.\n"
+  }
+
+  grid(height_symbols(@hidden, @thrown_rings() + @marks), flags)
+    + "One more bounce could join {names(given)}.\n"
+    + groups.map((title, cells) => "{title}:{cells}\n").join("")
+}
+
+pub fn Model.follow_marks(self, cells: [Text]) -> Text {
+  @missing_radius(cells) else @follow(@marks_on(cells))
+}
+
+pub fn Model.follow_throw(self, number: Int) -> Text {
+  rings = @thrown.get(number - 1) else return "You have no throw {number}.\n"
+  @follow(rings)
 }
 
 pub fn Model.split(edit self, number: Int) -> Text {

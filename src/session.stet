@@ -6,6 +6,7 @@ import ./hints
 import ./messages
 import ./notation { Landing }
 import ./throws { Throw }
+import ./trails { Trail }
 import ./water { Bounce, Cell, Surface }
 
 pub type Outcome = continues | refused | won | left
@@ -36,6 +37,13 @@ fn give_hint(edit game: Game) -> Reply {
   :bounce(bounce) = hint else return Reply { text: messages.hint(hint) }
   reply = play(edit game, :mark([bounce]))
   Reply { ..reply, text: "{messages.hint(hint)}\n{reply.text}" }
+}
+
+fn follow(game: Game, bounces: [Bounce]) -> Reply {
+  trail = trails.follow(bounces, game.pond.level.max_radius)
+  text = messages.trail(trail)
+  if trail.fitting.is_empty() { return Reply { text } }
+  Reply { picture: :trail(game.leftover(), trail), text }
 }
 
 // A radius that's left out comes from the mark on that cell.
@@ -78,8 +86,21 @@ spec fn proposes(game: Game, command: Command, bounces: [Bounce]) -> Bool {
   }
 }
 
+spec fn asks_for(game: Game, command: Command, trail: Trail) -> Bool {
+  max_radius = game.pond.level.max_radius
+  match command {
+    :follow(landings) => any bounces: List<Bounce> {
+      are_as_typed(bounces, landings, game.marks) and trails.is_trail(trail, bounces, max_radius)
+    }
+    :follow_throw(number) => trails.is_trail(trail, games.bounces_of(game, number), max_radius)
+    else => false
+  }
+}
+
 spec fn can_obey(game: Game, command: Command) -> Bool {
   match command {
+    :follow(landings) => any bounces: List<Bounce> { are_as_typed(bounces, landings, game.marks) }
+    :follow_throw(number) => 1 <= number <= game.thrown.size
     :throw(landings) => any throw: Throw { are_as_typed(throw.bounces, landings, game.marks) }
     :add(number, landings) => any bounces: List<Bounce> {
       are_as_typed(bounces, landings, game.marks) and games.allows(game, :add(number, bounces))
@@ -121,6 +142,15 @@ spec fn is_right_picture(picture: Picture?, before: Game, command: Command, afte
       | :erase_throw(_)
       | :hint
       | :look => picture is some(:heights(shown)) and games.is_leftover(shown, after)
+    :follow(_) | :follow_throw(_) => match picture {
+      some(:trail(shown, trail)) => games.is_leftover(shown, after)
+        and asks_for(before, command, trail)
+        and not trail.fitting.is_empty()
+      none => any trail: Trail {
+        asks_for(before, command, trail) and trail.fitting.is_empty()
+      }
+      else => false
+    }
     :centers => picture is some(:centers(shown))
       and every cell: Cell { games.is_center(shown.at(cell), after, cell) }
     :picture => picture == Picture.heights(after.pond.picture)
@@ -138,6 +168,8 @@ fn carry_out(edit game: Game, command: Command) -> Reply {
 
   match command {
     :mark(bounces) => play(edit game, :mark(bounces))
+    :follow(landings) => follow(game, with_radii(game, landings))
+    :follow_throw(number) => follow(game, game.thrown[game.throw_index(number)].bounces)
     :throw(landings) => play(edit game, :throw(Throw.of(with_radii(game, landings))))
     :add(number, landings) => {
       _ = game.throw_index(number)  // A missing throw is reported before a missing radius.
@@ -167,8 +199,12 @@ fn carry_out(edit game: Game, command: Command) -> Reply {
 }
 
 pub fn respond(edit game: Game, line: Str) -> Reply {
-  // The hint or foul that's put into words is the one that was worked out for this line.
+  // The hint, trail or foul that's put into words is the one that was worked out for this line.
   claim before messages.hint(given) { given == hints.choose(old game) }
+  claim before messages.trail(found) {
+    (commands.parse(line) catch _ { none }) is some(command) and asks_for(old game, command, found)
+  }
+
   claim before messages.foul(foul) {
     any Throw.of(bounces) failed found {
       found == foul
