@@ -39,7 +39,7 @@ fn flag_at(trail: Trail, cell: Cell) -> Flag? {
 }
 
 // What one cell shows.
-data Symbol { text: Text, color: Text, flag: Flag? = none }
+data Symbol { text: Text, color: Str, flag: Flag? = none }
 
 fn height_symbol(height: Int) -> Symbol {
   Symbol { text: height_text(height), color: color(height) }
