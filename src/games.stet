@@ -67,16 +67,12 @@ pub spec fn bounces_of(game: Game, number: Int) -> [Bounce] {
   if 1 <= number <= game.thrown.size { game.thrown[number - 1].bounces } else { [] }
 }
 
-pub spec fn with_added(game: Game, number: Int, added: [Bounce]) -> [Bounce] {
-  throws.by_radius(bounces_of(game, number) + added)
-}
-
 // A move is refused only if it's about something that isn't there, or would leave a throw illegal.
 pub spec fn allows(game: Game, move: Move) -> Bool {
   match move {
     :throw(_) | :mark(_) => true
     :add(number, bounces) =>
-      1 <= number <= game.thrown.size and throws.is_legal(with_added(game, number, bounces))
+      1 <= number <= game.thrown.size and throws.make_a_throw(bounces_of(game, number) + bounces)
     :split(number) | :erase_throw(number) => 1 <= number <= game.thrown.size
     :erase_mark(cell) => is_on(game.marks, cell)
   }
@@ -88,7 +84,7 @@ spec fn are_throws_after(after: [Throw], game: Game, move: Move) -> Bool {
     :throw(throw) => after == thrown + [throw]
     :add(number, bounces) => after.size == thrown.size and every i in 0..thrown.size {
       if i == number - 1 {
-        after[i].bounces == with_added(game, number, bounces)
+        throws.is_widest_first(after[i].bounces, thrown[i].bounces + bounces)
       } else {
         after[i] == thrown[i]
       }

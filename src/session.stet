@@ -80,7 +80,8 @@ spec fn proposes(game: Game, command: Command, bounces: [Bounce]) -> Bool {
   match command {
     :throw(landings) => are_as_typed(bounces, landings, game.marks)
     :add(number, landings) => any added: List<Bounce> {
-      are_as_typed(added, landings, game.marks) and bounces == games.with_added(game, number, added)
+      are_as_typed(added, landings, game.marks)
+        and throws.is_widest_first(bounces, games.bounces_of(game, number) + added)
     }
     else => false
   }

@@ -91,13 +91,29 @@ pub fn Throw.of(bounces: [Bounce]) -> Throw {
   Throw { bounces }
 }
 
-pub spec fn by_radius(bounces: [Bounce]) -> [Bounce] { bounces.sorted_by(bounce => -bounce.radius) }
+// Whether the bounces are legal in some order.
+pub spec fn make_a_throw(bounces: [Bounce]) -> Bool {
+  any order: List<Bounce> { is_legal(order) and is_permutation(order, bounces) }
+}
 
-// This is the only order in which the bounces might be a throw. Ties stay as they were.
+// Equally wide rings stay in the order that they had.
+pub spec fn is_widest_first(sorted: [Bounce], bounces: [Bounce]) -> Bool {
+  sorted.sorted((a, b) => a.radius > b.radius)
+    and keeps_ties(sorted, bounces, (a, b) => a.radius > b.radius)
+}
+
 pub fn widest_first(bounces: [Bounce]) -> List<Bounce> {
-  claim result == by_radius(bounces)
+  claim is_widest_first(result, bounces)
+  claim is_legal(result) == make_a_throw(bounces)  // So no other order needs to be tried.
 
-  bounces.sorted_by(bounce => -bounce.radius)
+  sorted = bounces.sorted_by(bounce => -bounce.radius)
+  prove every order: List<Bounce> {
+    if is_legal(order) and is_permutation(order, bounces) { order == sorted }
+  } by {
+    permutation_sorted(sorted, order, (a, b) => a.radius > b.radius)
+  }
+
+  sorted
 }
 
 pub fn all_bounces(throws: [Throw]) -> List<Bounce> {
@@ -117,6 +133,27 @@ pub proof fn earlier_rings_are_wider(throw: Throw, earlier: Int, later: Int) {
   claim throw.bounces[earlier].radius > throw.bounces[later].radius
 
   if earlier < later - 1 { earlier_rings_are_wider(throw, earlier, later - 1) }
+}
+
+// Each ring has a radius of its own, so a throw is only so long.
+pub proof fn throws_are_short(bounces: [Bounce]) {
+  require make_a_throw(bounces)
+
+  claim min_bounces <= bounces.size <= water.max_radius
+
+  prove every order: List<Bounce> {
+    if is_legal(order) { order.size <= water.max_radius }
+  } by {
+    rings_keep_narrowing(order, order.size - 1)
+  }
+}
+
+proof fn rings_keep_narrowing(bounces: [Bounce], i: Int) {
+  require is_legal(bounces), 0 <= i < bounces.size
+
+  claim bounces[i].radius <= water.max_radius - i
+
+  if i > 0 { rings_keep_narrowing(bounces, i - 1) }
 }
 
 // Whether the hop that ends at bounce `i` heads exactly the same way as the first hop.

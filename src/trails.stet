@@ -10,13 +10,40 @@ pub data Trail {
 }
 
 pub spec fn is_trail(trail: Trail, bounces: [Bounce], max_radius: Radius) -> Bool {
-  trail.given == throws.by_radius(bounces) and every bounce: Bounce {
+  throws.is_widest_first(trail.given, bounces) and every bounce: Bounce {
     trail.fitting.has(bounce)
-      == (bounce.radius <= max_radius and throws.is_legal(throws.by_radius(trail.given + [bounce])))
+      == (bounce.radius <= max_radius and throws.make_a_throw(trail.given + [bounce]))
   }
 }
 
+// A cell's bounces are together, narrowest first.
+fn candidates(max_radius: Radius) -> List<Bounce> {
+  claim every bounce: Bounce { result.has(bounce) == (bounce.radius <= max_radius) }
+
+  cells = water.all_cells()
+  var bounces = List<Bounce>()
+  for at, cell in cells {
+    invariant every bounce: Bounce {
+      bounces.has(bounce) == (bounce.radius <= max_radius and cells[..at].has(bounce.cell))
+    }
+
+    spec earlier = bounces
+    for radius in 1..max_radius + 1 {
+      invariant every bounce: Bounce {
+        bounces.has(bounce)
+          == (earlier.has(bounce) or bounce.cell == cell and bounce.radius < radius)
+      }
+
+      bounces.push(Bounce { cell, radius })
+    }
+  }
+
+  bounces
+}
+
 fn fits(given: [Bounce], bounce: Bounce) -> Bool {
+  claim result == throws.make_a_throw(given + [bounce])
+
   _ = Throw.of(throws.widest_first(given + [bounce])) catch _ { return false }
   true
 }
@@ -33,16 +60,14 @@ pub fn follow(bounces: [Bounce], max_radius: Radius) -> Trail {
 
   // No two rings of a throw are equally wide, so a very long line needs no search.
   if not (throws.min_bounces <= given.size + 1 <= water.max_radius) {
+    prove every bounce: Bounce { not throws.make_a_throw(given + [bounce]) } by {
+      if throws.make_a_throw(given + [bounce]) { throws.throws_are_short(given + [bounce]) }
+    }
+
     return Trail { given, fitting: [] }
   }
 
-  var fitting = List<Bounce>()
-  for cell in water.all_cells() {
-    for radius in 1..=max_radius {
-      if fits(given, Bounce { cell, radius }) { fitting.push(Bounce { cell, radius }) }
-    }
-  }
-
+  var fitting = candidates(max_radius).filter(bounce => fits(given, bounce))
   fitting.sort_by(bounce => progress(bounce.cell, given[0].cell, given[1].cell))
   Trail { given, fitting }
 }

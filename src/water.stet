@@ -90,7 +90,13 @@ pub fn Surface.is_flat(self) -> Bool {
   true
 }
 
-pub fn all_cells() -> List<Cell> { List.filled_by(width * depth, i => cell_at(i)) }
+pub fn all_cells() -> List<Cell> {
+  claim every cell: Cell { result.has(cell) } by {
+    prove result[cell.row * width + cell.column] == cell
+  }
+
+  List.filled_by(width * depth, i => cell_at(i))
+}
 
 pub fn Surface.minus(self, other: Surface) -> Surface {
   // This rules out overflow. A ring adds at most 1 to a height, and no list holds this many rings.
