@@ -17,6 +17,19 @@ done
 grep -qx 'Marks: a1:3' out
 grep -q '^These throws made the picture' out
 
+# So is one that follows or adds as many bounces.
+{
+  echo 'throw a1:3 d1:2 e1:1'
+  for start in follow 'add 1'; do
+    printf '%s' "$start"; yes ' a1:3' | head -n 200000 | tr -d '\n'; echo
+  done
+  echo 'split 1'
+} > long
+"$PROGRAM" --pond 1 < long > out
+[ "$(grep '^No single bounce makes a throw with a1:3 ' out | wc -w)" -eq 200007 ]
+grep -qx "A stone moves on, so it can't bounce twice at a1." out
+grep -qx 'Marks: a1:3 d1:2 e1:1' out
+
 # Input that can't be read, such as a folder, is reported and exits with 1.
 status=0
 "$PROGRAM" --pond 1 < . > out 2> errors || status=$?
