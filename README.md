@@ -60,8 +60,8 @@ be a legal throw. As in `throw`, a marked cell needs no radius.
 mark's radius, as `3`, and any other cell with a thrown bounce shows its lowest throw number, as `#1`.
 
 ## What's proved
-The proofs begin once your line has been read as a command. They end at the heights, hint or foul that
-answers it, before that's turned into text.
+The proofs begin once your line has been read as a command. They end at the heights, centers, bounces,
+hint or foul that answer it, before those are turned into text.
 
 - Each height of the picture is the exact sum of the hidden rings. Each height of the leftover pond is
   that, less the rings of your throws and marks.
@@ -70,14 +70,22 @@ answers it, before that's turned into text.
 - A list of bounces is accepted as a throw exactly when it's legal, and a foul that's named is really
   there. No stone, hidden or yours, curves or doubles back, and each of its rings is wider than all of
   its later ones.
-- A throw or a mark adds just the rings that it names, in place of any marks on their cells. An erasure
-  takes back just the throw or mark that it names. Apart from that, only a hint that marks its bounce and
-  a win that clears the marks change your rings.
-- A command is refused only for an illegal throw, a missing radius or nothing to erase. A line that's
-  refused changes nothing in the game.
+- An `add` is accepted exactly when its bounces and the throw's are legal together, in some order. That
+  throw keeps its number, and no other changes. However you add and split, your throws stay legal.
+- A throw, an `add` or a mark puts down just the rings that it names, in place of any marks on their
+  cells. An erasure takes back just the throw or mark that it names. A `split` takes back its throw, and
+  marks its bounces as `mark` would. Apart from that, only a hint that marks its bounce and a win that
+  clears the marks change your rings.
+- `follow` lists a bounce exactly when it's within the level's radius and makes a legal throw with the
+  ones that you gave, so the hidden throws have no part in which are listed. It shows the leftover pond
+  just when something fits.
+- `centers` gives each cell its mark's radius, or else its lowest throw number, or else nothing. Neither
+  it nor `follow` changes anything in the game.
+- A command is refused only for an illegal throw, a missing radius, or a throw or mark that isn't there.
+  A line that's refused changes nothing in the game.
 - You win exactly when your throws reproduce the picture, whether or not they're the hidden ones.
 - A pond's hidden throws win it, and no pond is won without a throw.
-- A bounce counts as found exactly when an accepted mark, an accepted throw or a hint has named both its
+- A bounce counts as found exactly when an accepted `mark`, `throw` or `add`, or a hint, has named both its
   cell and its radius, even if that ring was then erased or replaced.
 - A hint never reveals a bounce that's found, or one whose cell has a ring of yours on it now. It reveals
   the widest of the others if any is left, whatever wrong rings you've tried and erased. If none is, it
@@ -96,6 +104,8 @@ answers it, before that's turned into text.
 - That every line is answered, that your rings and found bounces carry over from one line to the next,
   that the game stops when it's over, the options and the exit codes.
 - Which of two equally wide bounces a hint reveals, and which of several wrong rings it points out.
+- The order and grouping of `follow`'s list, its ranges of radii, and where `*` and `?` are drawn.
+- Which of a line's several faults is reported.
 - That the advice on how to finish can be followed.
 - That a number always gives the same pond. Ponds 0 to 500 and 4294967295 of each level are held to their
   throws.
