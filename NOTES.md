@@ -1,7 +1,10 @@
 # Notes
 
 ## Open questions about the spec
-None.
+- Should `undo` make a found bounce unfound? Its ticket takes a move back "as though I had never made
+  it", but SPEC.md and rule 5 say that a hint never reveals a bounce that's already found. Rule 5 is
+  kept, since the player has still seen that bounce. So on easy pond 3, `hint`, `undo`, `hint` reveals
+  p10:3 and then u7:3, and not p10:3 twice.
 
 ## Rules that must always hold
 1. Every height that I'm shown is the exact sum of the rings that pass through that cell.
@@ -17,6 +20,9 @@ None.
    found.
 9. `follow` lists a bounce exactly when it's within the level's radius and `throw` would accept it with
    the ones that I gave. The list never depends on the hidden throws.
+10. After `undo`, my throws, their numbers and my marks are exactly as they were before that move,
+    however many moves I take back.
+11. Undoing every move leaves the pond looking as it did at the start.
 
 ## Other rules that a player would notice
 - The pond is 24 cells by 16. Every bounce is on it, and a radius is from 1 to 9.
@@ -46,15 +52,22 @@ None.
   if a throw's number isn't plain digits below 2^63. Two or more words after `follow` are all read as
   bounces, so `follow 1 c3` says that "1" isn't a cell.
 - A bounce is found once an accepted `mark`, `throw` or `add`, or a hint, has named both its cell and
-  its radius. It stays found if that ring is erased or replaced, even on the same line, as in
-  `mark p10:3 p10:4`. A ring of another radius finds nothing, and undoes nothing that was found.
+  its radius. It stays found if that move is undone, or if that ring is erased or replaced, even on the
+  same line, as in `mark p10:3 p10:4`. A ring of another radius finds nothing, and undoes nothing that
+  was found.
 - A refused line finds nothing, so a hint may reveal a bounce that only a refused throw named.
 - A hint marks the widest bounce that isn't found and has none of the player's rings on its cell, so it
   never replaces a mark. Of equally wide ones, it takes the first that `giveup` would list.
 - When there's no such bounce, a hint points out a ring that's misplaced or of the wrong size, then one
   that's on the pond more than once, as a throw or a mark. Failing those, every bounce has been found,
-  and it says to look again at erased rings if one is missing, or else that all are found. Hints are
-  free.
+  and it says to look again at erased rings if one is missing, or else that all are found. A ring that
+  `undo` took away counts as erased. Hints are free.
+- A move is one accepted line of `mark`, `throw`, `add`, `split` or `erase`, even one that left the pond
+  as it was, or a `hint` that marks a bounce. `undo` takes back the latest move that still stands, and
+  passes over every other line. There's no redo.
+- `undo` draws the leftover pond, names the move's command in full, as in `Took back your last erase.`,
+  and then gives the lines of `look`. With no move left it says only `There's nothing to undo.` With
+  anything after it, it's refused with `Write it like this: undo`, whether or not a move is left.
 - A run plays one pond, and saves nothing. A win, `giveup`, `quit` and the end of the input all exit
   with 0, unreadable input with 1, a wrong option with 2, lost output with 101 and a closed pipe with 141.
 - The game needn't stop at once when its output can't be written. Its exit code reports the loss.
