@@ -10,6 +10,8 @@ pub type Game {
   pub readonly marks: List<Bounce>,
   // Every ring that a move has named, even one that's gone. A hidden bounce among these is found.
   pub readonly named: Set<Bounce>,
+  // The moves that haven't been undone, earliest first.
+  pub readonly past: List<Turn>,
 }
   claim every cell: Cell { @marks.count(mark => mark.cell == cell) <= 1 }
   claim every mark in @marks { @named.has(mark) }
@@ -24,8 +26,32 @@ pub type Move =
   | split(number: Int)
   | erase_throw(number: Int)
   | erase_mark(Cell)
+  | hint(Bounce)
 
-pub type Refusal = no_such_throw(Int) | no_such_mark(Cell)
+// The command that makes a move.
+pub type Kind = throw | mark | add | split | erase | hint
+
+pub table kind_of(move: Move) -> Kind {
+  :throw(_)                         => :throw
+  :mark(_)                          => :mark
+  :add(_, _)                        => :add
+  :split(_)                         => :split
+  :erase_throw(_) or :erase_mark(_) => :erase
+  :hint(_)                          => :hint
+}
+
+// How to put the throws back as they were. There may be any number, so a move doesn't copy them
+// all.
+type Repair = nothing | remove_last | replace(at: Size, Throw) | insert(at: Size, Throw)
+
+// What it takes to undo a move.
+pub type Turn {
+  pub readonly kind: Kind,
+  pub readonly marks: List<Bounce>,  // As they were before the move.
+  repair: Repair,
+}
+
+pub type Refusal = no_such_throw(Int) | no_such_mark(Cell) | nothing_to_undo
 
 spec fn height(bounces: [Bounce], cell: Cell) -> Int {
   bounces.sum(bounce => bounce.height_at(cell))
@@ -46,7 +72,7 @@ pub fn Game.new(pond: Pond) -> Game {
   claim result.pond == pond and result.thrown.is_empty() and result.marks.is_empty()
   claim result.named.is_empty()
 
-  Game { pond, thrown: [], marks: [], named: Set() }
+  Game { pond, thrown: [], marks: [], named: Set(), past: [] }
 }
 
 pub fn Game.mark_at(self, cell: Cell) -> Bounce? {
@@ -70,7 +96,7 @@ pub spec fn bounces_of(game: Game, number: Int) -> [Bounce] {
 // A move is refused only if it's about something that isn't there, or would leave a throw illegal.
 pub spec fn allows(game: Game, move: Move) -> Bool {
   match move {
-    :throw(_) | :mark(_) => true
+    :throw(_) | :mark(_) | :hint(_) => true
     :add(number, bounces) =>
       1 <= number <= game.thrown.size and throws.make_a_throw(bounces_of(game, number) + bounces)
     :split(number) | :erase_throw(number) => 1 <= number <= game.thrown.size
@@ -100,6 +126,7 @@ pub spec fn names(move: Move, ring: Bounce) -> Bool {
   match move {
     :throw(throw) => throw.bounces.has(ring)
     :mark(bounces) | :add(_, bounces) => bounces.has(ring)
+    :hint(bounce) => bounce == ring
     :split(_) | :erase_throw(_) | :erase_mark(_) => false
   }
 }
@@ -108,6 +135,7 @@ spec fn puts_ring_on(game: Game, move: Move, cell: Cell) -> Bool {
   match move {
     :throw(throw) => is_on(throw.bounces, cell)
     :mark(bounces) | :add(_, bounces) => is_on(bounces, cell)
+    :hint(bounce) => bounce.cell == cell
     :split(number) => is_on(bounces_of(game, number), cell)
     :erase_throw(_) | :erase_mark(_) => false
   }
@@ -126,6 +154,7 @@ spec fn is_last_on_its_cell(rings: [Bounce], ring: Bounce) -> Bool {
 spec fn adds_mark(game: Game, move: Move, ring: Bounce) -> Bool {
   match move {
     :mark(bounces) => is_last_on_its_cell(bounces, ring)
+    :hint(bounce) => bounce == ring
     :split(number) => is_last_on_its_cell(bounces_of(game, number), ring)
     else => false
   }
@@ -161,8 +190,9 @@ pub fn Game.play(edit self, move: Move) {
   // What a player relies on most is also said without `leads_to`, in case of a slip there.
   claim @pond == old @pond
   claim if move is :throw(throw) { succeeds and @thrown == old @thrown + [throw] }
-  claim if move is :mark(_) | :erase_mark(_) { @thrown == old @thrown }
+  claim if move is :mark(_) | :hint(_) | :erase_mark(_) { @thrown == old @thrown }
   claim every ring in old @named { @named.has(ring) }
+  claim if move is :hint(bounce) { @named.has(bounce) }
   claim if move is :mark(bounces) {
     every bounce in bounces { @named.has(bounce) }
   }
@@ -175,31 +205,61 @@ pub fn Game.play(edit self, move: Move) {
 
   claim if succeeds and @is_won() { @marks.is_empty() }
 
-  match move {
+  marks = copy @marks
+  repair: Repair = match move {
     :throw(throw) => {
       @name_and_unmark(throw.bounces)
       @thrown.push(throw)
+      :remove_last
     }
     :add(number, bounces) => {
       at = @throw_index(number)
       longer = Throw.of(throws.widest_first(@thrown[at].bounces + bounces))
       @name_and_unmark(bounces)
-      @thrown[at] = longer
+      :replace(at, replace(edit @thrown[at], longer))
     }
-    :mark(bounces) => @mark(bounces)
+    :mark(bounces) => {
+      @mark(bounces)
+      :nothing
+    }
+    :hint(bounce) => {
+      @mark([bounce])
+      :nothing
+    }
     :split(number) => {
-      throw = @thrown.remove(@throw_index(number))
-      @mark(throw.bounces)
+      at = @throw_index(number)
+      @mark(@thrown[at].bounces)
+      :insert(at, @thrown.remove(at))
     }
-    :erase_throw(number) => _ = @thrown.remove(@throw_index(number))
+    :erase_throw(number) => {
+      at = @throw_index(number)
+      :insert(at, @thrown.remove(at))
+    }
     :erase_mark(cell) => {
       if @mark_at(cell) is none { fail Refusal.no_such_mark(cell) }
       @marks.retain(mark => mark.cell != cell)
+      :nothing
     }
   }
 
+  @past.push(Turn { kind: kind_of(move), marks, repair })
+
   // A forgotten mark mustn't ripple the pond that the throws have just made flat.
   if @is_won() { @marks.clear() }
+}
+
+// What the move named stays named: the player has seen it, so no hint may be spent on it.
+pub fn Game.undo(edit self) -> Kind {
+  Turn { kind, marks, repair } = @past.pop() else fail Refusal.nothing_to_undo
+  @marks = marks
+  match repair {
+    :nothing => {}
+    :remove_last => _ = @thrown.pop()
+    :replace(at, throw) => @thrown[at] = throw
+    :insert(at, throw) => @thrown.insert(at, throw)
+  }
+
+  kind
 }
 
 // What happens to bounces as they go into a throw.

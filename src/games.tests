@@ -63,3 +63,46 @@ test "erasing a throw takes back that one, and keeps the others in order" {
   game.play(:erase_throw(number))
   expect game.thrown.map(throw => throw.bounces[0].cell.row) == rows_left
 }
+
+test "undoing each kind of move brings back the throws and marks from before it" {
+  path: List<Bounce> = [ring(2, 7, 4), ring(6, 7, 3), ring(8, 7, 2)]
+  moves: List<(Move, Kind)> = [
+    (:mark([ring(6, 7, 5), ring(9, 7, 5), ring(0, 0, 5)]), :mark),
+    (:throw(Throw.of(path)), :throw),
+    (:throw(Throw.of(path.map(bounce => ring(bounce.cell.column, 1, bounce.radius)))), :throw),
+    (:add(1, [ring(9, 7, 1)]), :add),
+    (:hint(ring(6, 7, 2)), :hint),
+    (:mark([ring(0, 0, 5)]), :mark),
+    (:split(1), :split),
+    (:erase_mark(path[0].cell), :erase),
+    (:throw(Throw.of(path)), :throw),
+    (:erase_throw(1), :erase),
+  ]
+
+  var game = game_hiding([[ring(2, 7, 3), ring(6, 7, 2), ring(8, 7, 1)]]), earlier = List<Game>()
+  for (move, _) in moves {
+    earlier.push(game)
+    game.play(move)
+  }
+
+  for i, (_, kind) in reverse moves {
+    expect game.undo() == kind
+    expect game.thrown == earlier[i].thrown and game.marks == earlier[i].marks
+  }
+
+  expect game.leftover() == game.pond.picture
+  expect game.undo() fails :nothing_to_undo
+}
+
+test "a move that's refused leaves nothing to undo" {
+  var game = game_hiding([[ring(2, 7, 3), ring(6, 7, 2), ring(8, 7, 1)]])
+  expect game.play(each(Move.split(1), Move.erase_mark(ring(2, 7, 3).cell))) fails _
+  expect game.undo() fails :nothing_to_undo
+}
+
+test "a ring stays named when its move is undone" {
+  var game = game_hiding([[ring(2, 7, 3), ring(6, 7, 2), ring(8, 7, 1)]])
+  game.play(:mark([ring(2, 7, 3)]))
+  _ = game.undo()
+  expect game.named.has(ring(2, 7, 3))
+}

@@ -152,5 +152,6 @@ pub fn refusal(problem: Refusal) -> Text {
     :no_such_throw(number) => "You have no throw {number}."
     :no_such_mark(cell) =>
       "You have no mark at {cell_name(cell)}. To erase a throw, give its number."
+    :nothing_to_undo => "There's nothing to undo."
   }
 }

@@ -35,7 +35,7 @@ fn give_hint(edit game: Game) -> Reply {
 
   hint = hints.choose(game)
   :bounce(bounce) = hint else return Reply { text: messages.hint(hint) }
-  reply = play(edit game, :mark([bounce]))
+  reply = play(edit game, :hint(bounce))
   Reply { ..reply, text: "{messages.hint(hint)}\n{reply.text}" }
 }
 
@@ -127,7 +127,7 @@ spec fn obeys(before: Game, command: Command, after: Game) -> Bool {
     :split(number) => leads_to(before, :split(number), after)
     :erase_mark(cell) => leads_to(before, :erase_mark(cell), after)
     :erase_throw(number) => leads_to(before, :erase_throw(number), after)
-    :hint if hints.choose(before) is :bounce(bounce) => leads_to(before, :mark([bounce]), after)
+    :hint if hints.choose(before) is :bounce(bounce) => leads_to(before, :hint(bounce), after)
     else => after == before
   }
 }
