@@ -35,6 +35,11 @@ A `mark` pencils in a ring, to see what it explains. A `throw` lists one stone's
 first. `erase p10` takes back a mark, and `erase 1` a throw. `help` lists the other commands. The pond
 is colored on a terminal, unless NO_COLOR is set.
 
+`undo`, or `u`, takes back your last move: a `mark`, `throw`, `add`, `split` or `erase` that was accepted,
+or a `hint` that marked a bounce. Your throws, their numbers and your marks are then as they were before
+it. Another `undo` takes back the move before that, and so on to the start. There's no redo. A bounce
+that you've found stays found, so no hint is spent on it again.
+
 ## Working on one stone
 Each of these commands is also known by its first letter.
 

@@ -9,6 +9,7 @@ pub table Verb | short: Str | usage: Str           | purpose: Str {
   add          | "a"        | "add 1 c3:5"         | "put one or more bounces into throw 1"
   split        | "s"        | "split 1"            | "turn throw 1 back into marks"
   erase        | "e"        | "erase c3"           | "take back a mark, or a throw by its number"
+  undo         | "u"        | "undo"               | "take back your last move"
   hint         | "h"        | "hint"               | "mark one bounce that you haven't found"
   look         | "l"        | "look"               | "show the ripples that are still unexplained"
   centers      | "c"        | "centers"            | "show where your marks and throws lie"
@@ -28,6 +29,7 @@ pub type Command =
   | split(Int)
   | erase_mark(Cell)
   | erase_throw(Int)
+  | undo
   | hint
   | look
   | centers
@@ -61,6 +63,7 @@ pub fn parse(line: Str) -> Command? {
     (:split, [word]) if notation.parse_number(word) is some(number) => :split(number)
     (:erase, [word]) if notation.parse_number(word) is some(number) => :erase_throw(number)
     (:erase, [word]) => :erase_mark(notation.parse_cell(word))
+    (:undo, []) => :undo
     (:hint, []) => :hint
     (:look, []) => :look
     (:centers, []) => :centers

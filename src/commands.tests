@@ -64,3 +64,8 @@ test "a follow takes one throw's number, or two or more bounces" {
   expect parse(each("follow", "follow p10:3", "follow z3")) fails Mistake.misused(:follow)
   expect parse("follow 1 c3") fails notation.Typo.not_a_cell("1")
 }
+
+test "an undo takes nothing after it" {
+  expect parse(each("undo", "u", "U")) == Command.undo
+  expect parse(each("undo 1", "undo mark", "u c3")) fails Mistake.misused(:undo)
+}

@@ -248,6 +248,15 @@ pub fn Game.play(edit self, move: Move) {
   if @is_won() { @marks.clear() }
 }
 
+// All that an undo does to a game.
+pub spec fn steps_back(before: Game, after: Game) -> Bool {
+  before.past.last() is some(turn)
+    and after.pond == before.pond
+    and after.marks == turn.marks
+    and after.named == before.named
+    and after.past == before.past[..before.past.size - 1]
+}
+
 // What the move named stays named: the player has seen it, so no hint may be spent on it.
 pub fn Game.undo(edit self) -> Kind {
   Turn { kind, marks, repair } = @past.pop() else fail Refusal.nothing_to_undo

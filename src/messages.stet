@@ -1,7 +1,7 @@
 // What the game says to the player.
 import printf
 import ./commands { Mistake, Verb }
-import ./games { Game, Refusal }
+import ./games { Game, Kind, Refusal }
 import ./hints { Hint }
 import ./notation { Typo, bounce_name, bounce_names, cell_name }
 import ./ponds { Pond }
@@ -71,6 +71,8 @@ pub fn status(game: Game) -> Text {
   lines.push(progress(game))
   lines.join("\n")
 }
+
+pub fn undone(kind: Kind) -> Text { "Took back your last {kind.name}." }
 
 pub fn hint(given: Hint) -> Text {
   advice = match given {

@@ -39,6 +39,12 @@ fn give_hint(edit game: Game) -> Reply {
   Reply { ..reply, text: "{messages.hint(hint)}\n{reply.text}" }
 }
 
+fn undo(edit game: Game) -> Reply {
+  kind = game.undo()
+  reply = look(game)
+  Reply { ..reply, text: "{messages.undone(kind)}\n{reply.text}" }
+}
+
 fn follow(game: Game, bounces: [Bounce]) -> Reply {
   trail = trails.follow(bounces, game.pond.level.max_radius)
   text = messages.trail(trail)
@@ -109,6 +115,7 @@ spec fn can_obey(game: Game, command: Command) -> Bool {
     :split(number) => games.allows(game, :split(number))
     :erase_mark(cell) => games.allows(game, :erase_mark(cell))
     :erase_throw(number) => games.allows(game, :erase_throw(number))
+    :undo => not game.past.is_empty()
     else => true
   }
 }
@@ -127,6 +134,7 @@ spec fn obeys(before: Game, command: Command, after: Game) -> Bool {
     :split(number) => leads_to(before, :split(number), after)
     :erase_mark(cell) => leads_to(before, :erase_mark(cell), after)
     :erase_throw(number) => leads_to(before, :erase_throw(number), after)
+    :undo => games.steps_back(before, after)
     :hint if hints.choose(before) is :bounce(bounce) => leads_to(before, :hint(bounce), after)
     else => after == before
   }
@@ -141,6 +149,7 @@ spec fn is_right_picture(picture: Picture?, before: Game, command: Command, afte
       | :split(_)
       | :erase_mark(_)
       | :erase_throw(_)
+      | :undo
       | :hint
       | :look => picture is some(:heights(shown)) and games.is_leftover(shown, after)
     :follow(_) | :follow_throw(_) => match picture {
@@ -179,6 +188,7 @@ fn carry_out(edit game: Game, command: Command) -> Reply {
     :split(number) => play(edit game, :split(number))
     :erase_mark(cell) => play(edit game, :erase_mark(cell))
     :erase_throw(number) => play(edit game, :erase_throw(number))
+    :undo => undo(edit game)
     :hint => give_hint(edit game)
     :look => look(game)
     :centers => Reply { picture: :centers(game.centers()), text: messages.status(game) }
