@@ -43,6 +43,13 @@ test "answers each line as it's typed, and ends with the win" with scenarios {
   })
 }
 
+test "a win can't be undone" with scenarios {
+  with_game(() => {
+    win = "throw u7:3 u13:2 u16:1\nthrow p10:3 j10:2 h10:1\n"
+    expect run_command("--pond 3", input: "{win}undo\n") == run_command("--pond 3", input: win)
+  })
+}
+
 test "only giving up shows the hidden throws" with scenarios {
   with_game(() => {
     opening = run_command("--pond 3").stdout
@@ -99,6 +106,7 @@ type Step =
   | split(ThrowNumber)
   | erase_mark(bounce: Pick)
   | erase_throw(ThrowNumber)
+  | undo
   | hint
   | look
   | centers
@@ -168,6 +176,7 @@ fn take_step(edit plain: Model, stones: [List<Ring>], step: Step) -> (Text, Text
       ("erase {cell}", plain.erase_mark(cell))
     }
     :erase_throw(number) => ("erase {number}", plain.erase_throw(number))
+    :undo => ("undo", plain.undo())
     :hint => ("hint", plain.hint())
     :look => ("look", plain.look())
     :centers => ("centers", plain.centers())
@@ -233,6 +242,8 @@ test "a game with every kind of step prints what the model does" with scenarios 
     :throw(1, :exact),
     :split(3),
     :split(1),
+    :undo,
+    :split(1),
     :join_marks(0),
     :centers,
     :join_marks(2),
@@ -277,6 +288,11 @@ test "a throw that's built bit by bit prints what the model does" with scenarios
         :split(1),
         :follow_marks_but(bounce),
         :hint,
+        :undo,
+        :undo,
+        :undo,
+        :undo,
+        :hint,
       ])
     }
   )
@@ -286,6 +302,13 @@ test "any game prints what the model does" (level: Level, number: u32, steps: St
     with scenarios {
   set_time_limit(120s)
   with_game(() => expect_same_as_model(level, number, steps))
+}
+
+test "undoing all of any game prints what the model does" (level: Level, number: u32, steps: Steps)
+    with scenarios {
+  set_time_limit(120s)
+  undos = List.filled(steps.size + 1, Step.undo)
+  with_game(() => expect_same_as_model(level, number, steps + undos + [:hint]))
 }
 
 test "following any two bounces prints what the model does" (level: Level, pair: [Bounce; 2])

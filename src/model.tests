@@ -49,6 +49,9 @@ fn grid(symbols: [Text], flags: Map<Int, Char> = Map()) -> Text {
   "\n  {heading}\n{rows.join("")}  {heading}\n\n"
 }
 
+// The player's rings as they were before a move, and that move's command.
+pub data Earlier { command: Text, thrown: List<List<Ring>>, marks: List<Ring> }
+
 // Each method that stands for a command returns all that the command prints.
 pub data Model {
   hidden: List<Ring>,
@@ -56,6 +59,7 @@ pub data Model {
   thrown: List<List<Ring>> = [],
   marks: List<Ring> = [],
   ever_placed: List<Ring> = [],
+  earlier: List<Earlier> = [],
 }
 
 fn ring_on(rings: [Ring], cell: Str) -> Ring? { rings.first_where(ring => ring.cell() == cell) }
@@ -107,7 +111,23 @@ fn Model.make_room_for(edit self, ring: Ring) {
   @ever_placed.push(ring)
 }
 
-pub fn Model.mark(edit self, rings: [Ring], news: Str = "") -> Text {
+fn Model.begin_move(edit self, command: Str) {
+  @earlier.push(Earlier { command, thrown: @thrown, marks: @marks })
+}
+
+pub fn Model.undo(edit self) -> Text {
+  Earlier { command, thrown, marks } = @earlier.pop() else return "There's nothing to undo.\n"
+  @thrown = thrown
+  @marks = marks
+  @look("Took back your last {command}.\n")
+}
+
+pub fn Model.mark(edit self, rings: [Ring]) -> Text {
+  @begin_move("mark")
+  @put_marks(rings)
+}
+
+fn Model.put_marks(edit self, rings: [Ring], news: Str = "") -> Text {
   for ring in rings {
     @make_room_for(ring)
     @marks.push(ring)
@@ -153,6 +173,7 @@ fn foul(rings: [Ring]) -> Text? {
 
 pub fn Model.throw(edit self, rings: [Ring]) -> Text {
   if foul(rings) is some(refusal) { return refusal }
+  @begin_move("throw")
   for ring in rings { @make_room_for(ring) }
   @thrown.push(rings)
   @look()
@@ -178,6 +199,7 @@ pub fn Model.add(edit self, number: Int, rings: [Ring]) -> Text {
   }
 
   if foul(whole) is some(refusal) { return refusal }
+  @begin_move("add")
   for ring in rings { @make_room_for(ring) }
   @thrown[number - 1] = whole
   @look()
@@ -240,19 +262,22 @@ pub fn Model.follow_throw(self, number: Int) -> Text {
 
 pub fn Model.split(edit self, number: Int) -> Text {
   if @thrown.get(number - 1) is none { return "You have no throw {number}.\n" }
+  @begin_move("split")
   rings = @thrown.remove(number - 1)
-  @mark(rings)
+  @put_marks(rings)
 }
 
 pub fn Model.erase_mark(edit self, cell: Str) -> Text {
   at = @marks.find_where(mark => mark.cell() == cell)
     else return "You have no mark at {cell}. To erase a throw, give its number.\n"
+  @begin_move("erase")
   @marks.remove(at)
   @look()
 }
 
 pub fn Model.erase_throw(edit self, number: Int) -> Text {
   if @thrown.get(number - 1) is none { return "You have no throw {number}.\n" }
+  @begin_move("erase")
   @thrown.remove(number - 1)
   @look()
 }
@@ -261,7 +286,8 @@ pub fn Model.hint(edit self) -> Text {
   placed = @thrown_rings() + @marks
   for ring in @hidden.sorted_by(each => -each.radius) {
     if not @ever_placed.has(ring) and ring_on(placed, ring.cell()) is none {
-      return @mark([ring], "Hint: a stone bounced at {ring.name()}. It's marked for you.\n")
+      @begin_move("hint")
+      return @put_marks([ring], "Hint: a stone bounced at {ring.name()}. It's marked for you.\n")
     }
   }
 
