@@ -19,6 +19,21 @@ pub type Game {
     every bounce in throw.bounces { @named.has(bounce) }
   }
 
+  // The same is true of all that an undo can bring back.
+  claim every turn in @past {
+    every mark in turn.marks { @named.has(mark) }
+  }
+
+  claim every turn in @past {
+    every throw in turn.thrown {
+      every bounce in throw.bounces { @named.has(bounce) }
+    }
+  }
+
+  // Each repair leads from the throws just after its move to those just before it.
+  claim every i in 1..@past.size { repairs(@past[i - 1], @past[i].thrown) }
+  claim if @past.last() is some(turn) { repairs(turn, @thrown) }
+
 pub type Move =
   | throw(Throw)
   | mark(List<Bounce>)
@@ -44,11 +59,23 @@ pub table kind_of(move: Move) -> Kind {
 // all.
 type Repair = nothing | remove_last | replace(at: Size, Throw) | insert(at: Size, Throw)
 
-// What it takes to undo a move.
+// A move that can be undone, with the player's rings as they were before it.
 pub type Turn {
   pub readonly kind: Kind,
-  pub readonly marks: List<Bounce>,  // As they were before the move.
+  pub readonly marks: List<Bounce>,
+  pub readonly thrown: ProofOnly<List<Throw>>,
   repair: Repair,
+}
+  claim every cell: Cell { @marks.count(mark => mark.cell == cell) <= 1 }
+
+spec fn repairs(turn: Turn, thrown: [Throw]) -> Bool {
+  match turn.repair {
+    :nothing => turn.thrown == thrown
+    :remove_last => thrown.size > 0 and turn.thrown == thrown[..thrown.size - 1]
+    :replace(at, throw) =>
+      at < thrown.size and turn.thrown == thrown[..at] + [throw] + thrown[at + 1..]
+    :insert(at, throw) => at <= thrown.size and turn.thrown == thrown[..at] + [throw] + thrown[at..]
+  }
 }
 
 pub type Refusal = no_such_throw(Int) | no_such_mark(Cell) | nothing_to_undo
@@ -70,7 +97,7 @@ pub spec fn is_on(rings: [Bounce], cell: Cell) -> Bool {
 
 pub fn Game.new(pond: Pond) -> Game {
   claim result.pond == pond and result.thrown.is_empty() and result.marks.is_empty()
-  claim result.named.is_empty()
+  claim result.named.is_empty() and result.past.is_empty()
 
   Game { pond, thrown: [], marks: [], named: Set(), past: [] }
 }
@@ -164,9 +191,17 @@ spec fn clears_mark(game: Game, move: Move, cell: Cell) -> Bool {
   puts_ring_on(game, move, cell) or move == :erase_mark(cell)
 }
 
+// Whether the turn is for this move, made in this game.
+pub spec fn records(turn: Turn, game: Game, move: Move) -> Bool {
+  turn.kind == kind_of(move) and turn.thrown == game.thrown and turn.marks == game.marks
+}
+
 // All that a move does to a game.
 pub spec fn leads_to(before: Game, move: Move, after: Game) -> Bool {
   after.pond == before.pond
+    and after.past.last() is some(turn)
+    and records(turn, before, move)
+    and after.past == before.past + [turn]
     and are_throws_after(after.thrown, before, move)
     and (every ring: Bounce {
       after.named.has(ring) == (before.named.has(ring) or names(move, ring))
@@ -242,7 +277,7 @@ pub fn Game.play(edit self, move: Move) {
     }
   }
 
-  @past.push(Turn { kind: kind_of(move), marks, repair })
+  @past.push(Turn { kind: kind_of(move), marks, thrown: proof_only(old @thrown), repair })
 
   // A forgotten mark mustn't ripple the pond that the throws have just made flat.
   if @is_won() { @marks.clear() }
@@ -252,6 +287,7 @@ pub fn Game.play(edit self, move: Move) {
 pub spec fn steps_back(before: Game, after: Game) -> Bool {
   before.past.last() is some(turn)
     and after.pond == before.pond
+    and after.thrown == turn.thrown
     and after.marks == turn.marks
     and after.named == before.named
     and after.past == before.past[..before.past.size - 1]
@@ -259,7 +295,14 @@ pub spec fn steps_back(before: Game, after: Game) -> Bool {
 
 // What the move named stays named: the player has seen it, so no hint may be spent on it.
 pub fn Game.undo(edit self) -> Kind {
-  Turn { kind, marks, repair } = @past.pop() else fail Refusal.nothing_to_undo
+  claim succeeds == not (old @past).is_empty()
+  claim if succeeds {
+    steps_back(old self, self) and (old @past).last() is some(turn) and result == turn.kind
+  }
+
+  claim if fails { self == old self }
+
+  Turn { kind, marks, repair, .. } = @past.pop() else fail Refusal.nothing_to_undo
   @marks = marks
   match repair {
     :nothing => {}

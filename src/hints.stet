@@ -1,5 +1,6 @@
 // Chooses what to tell a player who asks for help.
-import ./games { Game, Move, is_on, leads_to, names }
+import ./games { Game, is_on, names }
+import ./histories { Step, is_history }
 import ./throws
 import ./water { Bounce, Cell }
 
@@ -104,21 +105,13 @@ pub fn choose(game: Game) -> Hint {
   :all_found
 }
 
-// Whether these are a game's states from its start, with the moves that led from each to the next.
-// A hint that reveals a bounce is a move too, since it marks it.
-spec fn is_history(states: [Game], moves: [Move]) -> Bool {
-  states.size == moves.size + 1
-    and states[0] == Game.new(states[0].pond)
-    and every i in 0..moves.size { leads_to(states[i], moves[i], states[i + 1]) }
-}
+// This goes by the moves that were made, undone or not, and not by what the game remembers of them.
+pub proof fn only_naming_a_bounce_finds_it(states: [Game], steps: [Step], bounce: Bounce) {
+  require is_history(states, steps)
 
-// This goes by the moves that were made, and not by what the game remembers of them.
-pub proof fn only_naming_a_bounce_finds_it(states: [Game], moves: [Move], bounce: Bounce) {
-  require is_history(states, moves)
-
-  spec game = states[moves.size]
+  spec game = states[steps.size]
   spec hidden = throws.all_bounces(game.pond.hidden)
-  spec was_named = any move in moves { names(move, bounce) }
+  spec was_named = any step in steps { step is :move(move) and names(move, bounce) }
 
   // No hint is spent on a bounce that was ever named, whatever became of that ring.
   claim if was_named { choose(game) != :bounce(bounce) }
@@ -133,15 +126,16 @@ pub proof fn only_naming_a_bounce_finds_it(states: [Game], moves: [Move], bounce
   // Nobody is sent to look again for a bounce that they never had.
   claim if hidden.has(bounce) and choose(game) is :taken_back | :all_found { was_named }
 
-  remembers_what_was_named(states, moves, moves.size, bounce)
+  remembers_what_was_named(states, steps, steps.size, bounce)
 }
 
-proof fn remembers_what_was_named(states: [Game], moves: [Move], done: Int, ring: Bounce) {
-  require is_history(states, moves), 0 <= done <= moves.size
+proof fn remembers_what_was_named(states: [Game], steps: [Step], done: Int, ring: Bounce) {
+  require is_history(states, steps), 0 <= done <= steps.size
 
-  claim states[done].named.has(ring) == any i in 0..done { names(moves[i], ring) }
+  claim states[done].named.has(ring)
+    == any i in 0..done { steps[i] is :move(move) and names(move, ring) }
 
-  if done > 0 { remembers_what_was_named(states, moves, done - 1, ring) }
+  if done > 0 { remembers_what_was_named(states, steps, done - 1, ring) }
 }
 
 proof fn distinct_rings_occur_once(rings: [Bounce], ring: Bounce) {

@@ -210,11 +210,14 @@ fn carry_out(edit game: Game, command: Command) -> Reply {
 }
 
 pub fn respond(edit game: Game, line: Str) -> Reply {
-  // The hint, trail or foul that's put into words is the one that was worked out for this line.
+  // The hint, trail, undone move or foul that's put into words is the one that was worked out for
+  // this line.
   claim before messages.hint(given) { given == hints.choose(old game) }
   claim before messages.trail(found) {
     (commands.parse(line) catch _ { none }) is some(command) and asks_for(old game, command, found)
   }
+
+  claim before messages.undone(kind) { (old game).past.last() is some(turn) and kind == turn.kind }
 
   claim before messages.foul(foul) {
     any Throw.of(bounces) failed found {
