@@ -96,6 +96,7 @@ pub fn choose(game: Game) -> Hint {
   // Every hidden ring has been placed, and none too often, so the two cancel exactly.
   prove is_permutation(placed, hidden) by {
     prove every ring: Bounce { placed.count_of(ring) == hidden.count_of(ring) } by {
+      // A ring is hidden once at most, so one copy of it on the pond is enough.
       distinct_rings_occur_once(hidden, ring)
       count_of_positive(placed, ring)
     }
