@@ -30,6 +30,19 @@ grep -q '^These throws made the picture' out
 grep -qx "A stone moves on, so it can't bounce twice at a1." out
 grep -qx 'Marks: a1:3 d1:2 e1:1' out
 
+# A long game can be undone to its start, and then looks as it did there.
+{
+  yes 'mark a1:2' | head -n 20000
+  yes 'throw a1:3 d1:2 e1:1' | head -n 300
+  yes 'erase 7' | head -n 100
+  yes 'split 1' | head -n 100
+  yes undo | head -n 20501
+} > long
+echo look | "$PROGRAM" --pond 1 | tail -n 21 > start
+"$PROGRAM" --pond 1 < long | tail -n 23 > out
+[ "$(tail -n 1 out)" = "There's nothing to undo." ]
+sed '$d' out | grep -vx 'Took back your last mark.' | cmp - start
+
 # Input that can't be read, such as a folder, is reported and exits with 1.
 status=0
 "$PROGRAM" --pond 1 < . > out 2> errors || status=$?
