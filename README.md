@@ -66,12 +66,13 @@ mark's radius, as `3`, and any other cell with a thrown bounce shows its lowest 
 
 ## What's proved
 The proofs begin once your line has been read as a command. They end at the heights, centers, bounces,
-hint or foul that answer it, before those are turned into text.
+hint, undone move or foul that answer it, before those are turned into text.
 
 - Each height of the picture is the exact sum of the hidden rings. Each height of the leftover pond is
   that, less the rings of your throws and marks.
-- The opening and `picture` show the picture, a move or `look` shows the leftover pond, and `ring` shows
-  one ring of the radius that you asked for. Every line is played on the pond that you asked for.
+- The opening and `picture` show the picture, a move, `undo` or `look` shows the leftover pond, and
+  `ring` shows one ring of the radius that you asked for. Every line is played on the pond that you asked
+  for.
 - A list of bounces is accepted as a throw exactly when it's legal, and a foul that's named is really
   there. No stone, hidden or yours, curves or doubles back, and each of its rings is wider than all of
   its later ones.
@@ -79,19 +80,23 @@ hint or foul that answer it, before those are turned into text.
   throw keeps its number, and no other changes. However you add and split, your throws stay legal.
 - A throw, an `add` or a mark puts down just the rings that it names, in place of any marks on their
   cells. An erasure takes back just the throw or mark that it names. A `split` takes back its throw, and
-  marks its bounces as `mark` would. Apart from that, only a hint that marks its bounce and a win that
-  clears the marks change your rings.
+  marks its bounces as `mark` would. Apart from that, only a hint that marks its bounce, an `undo` and a
+  win that clears the marks change your rings.
+- `undo` takes back the latest move that hasn't been undone, and passes over every line that isn't a
+  move. Your throws, their numbers and your marks are then exactly as they were before that move, however
+  moves and undos were mixed.
+- Once every move is undone, you have no throws or marks, and the leftover pond is the opening picture.
 - `follow` lists a bounce exactly when it's within the level's radius and makes a legal throw with the
   ones that you gave, so the hidden throws have no part in which are listed. It shows the leftover pond
   just when something fits.
 - `centers` gives each cell its mark's radius, or else its lowest throw number, or else nothing. Neither
   it nor `follow` changes anything in the game.
-- A command is refused only for an illegal throw, a missing radius, or a throw or mark that isn't there.
-  A line that's refused changes nothing in the game.
+- A command is refused only for an illegal throw, a missing radius, a throw or mark that isn't there, or
+  an `undo` with no move left. A line that's refused changes nothing in the game.
 - You win exactly when your throws reproduce the picture, whether or not they're the hidden ones.
 - A pond's hidden throws win it, and no pond is won without a throw.
 - A bounce counts as found exactly when an accepted `mark`, `throw` or `add`, or a hint, has named both its
-  cell and its radius, even if that ring was then erased or replaced.
+  cell and its radius, even if that ring was then erased, replaced or undone.
 - A hint never reveals a bounce that's found, or one whose cell has a ring of yours on it now. It reveals
   the widest of the others if any is left, whatever wrong rings you've tried and erased. If none is, it
   points out a wrong ring if you have one, which may be a second copy of a right one. What it says of
@@ -106,11 +111,11 @@ hint or foul that answer it, before those are turned into text.
 - Reading your lines, drawing and coloring the heights, the wording of every message, and the counts in
   the opening and under the pond. Generated games are played through the whole program, and all that it
   prints is compared with a plain model's output (src/model.tests).
-- That every line is answered, that your rings and found bounces carry over from one line to the next,
-  that the game stops when it's over, the options and the exit codes.
+- That every line is answered, that your rings, moves and found bounces carry over from one line to the
+  next, that the game stops when it's over, the options and the exit codes.
 - Which of two equally wide bounces a hint reveals, and which of several wrong rings it points out.
 - The order and grouping of `follow`'s list, its ranges of radii, and where `*` and `?` are drawn.
-- Which of a line's several faults is reported.
+- Which of a line's several faults is reported, and which command `undo` names for each kind of move.
 - That the advice on how to finish can be followed.
 - That a number always gives the same pond. Ponds 0 to 500 and 4294967295 of each level are held to their
   throws.
