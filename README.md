@@ -65,17 +65,18 @@ be a legal throw. As in `throw`, a marked cell needs no radius.
 mark's radius, as `3`, and any other cell with a thrown bounce shows its lowest throw number, as `#1`.
 
 ## What's proved
-The proofs begin once your line has been read as a command. They end at the heights, centers, bounces,
-hint, undone move or foul that answer it, before those are turned into text.
+The proofs cover what a command does to the game, and which picture, hint or `follow` list it works out.
+Reading your line, printing the answer and carrying the game on to the next line are only tested.
+
+The leftover pond is the picture with your rings taken away. Your rings are those of your throws and marks.
 
 - Each height of the picture is the exact sum of the hidden rings. Each height of the leftover pond is
-  that, less the rings of your throws and marks.
-- The opening and `picture` show the picture, a move, `undo` or `look` shows the leftover pond, and
-  `ring` shows one ring of the radius that you asked for. Every line is played on the pond that you asked
-  for.
-- A list of bounces is accepted as a throw exactly when it's legal, and a foul that's named is really
-  there. No stone, hidden or yours, curves or doubles back, and each of its rings is wider than all of
-  its later ones.
+  that, less your rings.
+- The opening and `picture` show the picture. A move, `undo` and `look` show the leftover pond. `ring`
+  shows one ring of the radius that you gave.
+- Every line is played on the pond that the game opened with.
+- A throw is accepted exactly when it's legal. An illegal one is refused for a rule that it really breaks.
+- No stone, hidden or yours, curves or doubles back, and each of its rings is wider than all later ones.
 - An `add` is accepted exactly when its bounces and the throw's are legal together, in some order. That
   throw keeps its number, and no other changes. However you add and split, your throws stay legal.
 - A throw, an `add` or a mark puts down just the rings that it names, in place of any marks on their
@@ -98,21 +99,24 @@ hint, undone move or foul that answer it, before those are turned into text.
 - A bounce counts as found exactly when an accepted `mark`, `throw` or `add`, or a hint, has named both its
   cell and its radius, even if that ring was then erased, replaced or undone.
 - A hint never reveals a bounce that's found, or one whose cell has a ring of yours on it now. It reveals
-  the widest of the others if any is left, whatever wrong rings you've tried and erased. If none is, it
-  points out a wrong ring if you have one, which may be a second copy of a right one. What it says of
-  your rings is true. It says to look again only when every missing bounce was once found, and that all
-  are found only when the leftover pond is flat.
+  the widest of the other hidden bounces, whatever wrong rings you've tried and erased.
+- With no bounce to reveal, a hint points out a ring of yours that isn't a hidden one, or a second copy of
+  one that is, if you have either. What it says of that ring is true.
+- A hint says to look again only when every missing bounce was once found. It says that all are found
+  only when the leftover pond is flat.
 - A pond has its level's number of stones, and keeps to its level's bounces, radii and directions. No two
   hidden bounces share a cell, since the search checks that of every pond and tries again.
 - The program never panics, whatever you type. That doesn't cover running out of memory, or output that
   can't be written.
 
 ## What's only tested
-- Reading your lines, drawing and coloring the heights, the wording of every message, and the counts in
-  the opening and under the pond. Generated games are played through the whole program, and all that it
-  prints is compared with a plain model's output (src/model.tests).
-- That every line is answered, that your rings, moves and found bounces carry over from one line to the
-  next, that the game stops when it's over, the options and the exit codes.
+Generated games are played through the whole program, and all that it prints is compared with a plain
+model's output (src/model.tests). That and other tests cover these:
+
+- The drawing and its colors, the wording of every message, and the counts in the opening.
+- The lines under the pond: your throws and marks as they're listed, and how much is unexplained.
+- That `giveup` lists the hidden throws, and that no other answer prints them.
+- That every line is answered, that the game stops when it's over, the options and the exit codes.
 - Which of two equally wide bounces a hint reveals, and which of several wrong rings it points out.
 - The order and grouping of `follow`'s list, its ranges of radii, and where `*` and `?` are drawn.
 - Which of a line's several faults is reported, and which command `undo` names for each kind of move.
