@@ -27,3 +27,27 @@ No bug found.
   bytes that aren't UTF-8, and no final newline. Also odd options, closed input, a full disk, the game
   piped into itself, and a terminal with and without color.
 - Size: a 20 MB `mark` and its undo take 0.6 s. A thousand throws and their undos take 5.5 s.
+
+## 2027-01-08, at be0b0a7
+A second review, of what the one above left out. No bug found, and no new question. Its two still stand.
+
+### What I tried on the built program
+- Every pond that can come up at random: 1 to 99,999 of each level. All 299,997 hide legal throws with no
+  shared cell, and the slowest run took 28 ms. Four pairs of easy numbers hide the same bounces, such as
+  26568 and 31366, which no rule forbids.
+- Whether a hint could fault a ring that wins another way, now for whole ponds. A numerical check of each
+  of those ponds shows that any other set of rings that makes its picture, with radii up to 9, has more
+  bounces than the opening gives. I didn't rule out such larger sets.
+- Wins that aren't the hidden throws. In 2,021 of those ponds the same bounces can be grouped another way,
+  2,380 ways in all. Each way wins, both when it's typed outright and when it's reached by `hint`, `split`,
+  `undo`, `throw` and `add`. Medium pond 265 hides three stones, and is rightly won by four throws too.
+- A game driven by another program: each answer arrives before the next line is sent. Also input that comes
+  a byte at a time, non-blocking pipes, a slow reader, and stopping and resuming the game.
+- At a terminal: Ctrl-D at the start and in the middle of a line, Ctrl-C, an arrow key, a pasted game and a
+  hang-up.
+- Text that resembles a move, such as the game's own `Throw 1: …`, `a4:5-6` and `#1`, and commas between
+  bounces. All are refused.
+- Width: every one of those ponds opens within 80 columns. A height of two digits, or `#10` in `centers`,
+  widens the grid to 102, and the columns still line up.
+- Memory: with all 384 cells marked, 2,000 moves and their undos take 2 s and 18 MB.
+- README.md's build command in a fresh clone, and `stet release`, whose program answered 200 games alike.
