@@ -695,6 +695,69 @@ test "a move that was undone isn't brought back by later undos" {
     """
 }
 
+test "once every hint is undone, a hint says how many bounces are gone, and isn't a move" {
+  lines = "hint;undo;".repeat(6) + "hint;undo"
+  expect answers(:easy, 3, lines) == """
+    Hint: a stone bounced at p10:3. It's marked for you.
+    Marks: p10:3
+    Unexplained: 70 cells.
+    Took back your last hint.
+    Unexplained: 96 cells.
+    Hint: a stone bounced at u7:3. It's marked for you.
+    Marks: u7:3
+    Unexplained: 70 cells.
+    Took back your last hint.
+    Unexplained: 96 cells.
+    Hint: a stone bounced at j10:2. It's marked for you.
+    Marks: j10:2
+    Unexplained: 86 cells.
+    Took back your last hint.
+    Unexplained: 96 cells.
+    Hint: a stone bounced at u13:2. It's marked for you.
+    Marks: u13:2
+    Unexplained: 79 cells.
+    Took back your last hint.
+    Unexplained: 96 cells.
+    Hint: a stone bounced at h10:1. It's marked for you.
+    Marks: h10:1
+    Unexplained: 97 cells.
+    Took back your last hint.
+    Unexplained: 96 cells.
+    Hint: a stone bounced at u16:1. It's marked for you.
+    Marks: u16:1
+    Unexplained: 93 cells.
+    Took back your last hint.
+    Unexplained: 96 cells.
+    Hint: you've found every bounce, but 6 are no longer on the pond.
+    Look again at the rings that you erased, replaced or undid.
+    There's nothing to undo.
+    """
+}
+
+test "a hint counts the bounces of an undone mark and an undone hint alike" {
+  lines = "mark p10:3;undo;mark j10:2 h10:1 u7:3 u13:2;hint;hint;hint;undo;hint"
+  expect answers(:easy, 3, lines) == """
+    Marks: p10:3
+    Unexplained: 70 cells.
+    Took back your last mark.
+    Unexplained: 96 cells.
+    Marks: u7:3 j10:2 u13:2 h10:1
+    Unexplained: 34 cells.
+    Hint: a stone bounced at u16:1. It's marked for you.
+    Marks: u7:3 j10:2 u13:2 h10:1 u16:1
+    Unexplained: 28 cells.
+    Hint: you've found every bounce, but 1 is no longer on the pond.
+    Look again at the rings that you erased, replaced or undid.
+    Hint: you've found every bounce, but 1 is no longer on the pond.
+    Look again at the rings that you erased, replaced or undid.
+    Took back your last hint.
+    Marks: u7:3 j10:2 u13:2 h10:1
+    Unexplained: 34 cells.
+    Hint: you've found every bounce, but 2 are no longer on the pond.
+    Look again at the rings that you erased, replaced or undid.
+    """
+}
+
 table Spot | cell: Str {
   first    | "p10"
   second   | "j10"
