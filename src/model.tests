@@ -304,9 +304,12 @@ pub fn Model.hint(edit self) -> Text {
     }
   }
 
-  if @hidden.all(ring => placed.has(ring)) {
-    "Hint: you've found every bounce. Each belongs in exactly one throw.\n"
-  } else {
-    "Hint: look again at the cells where you erased a ring.\n"
+  missing = match @hidden.count(ring => not placed.has(ring)) {
+    0 => return "Hint: you've found every bounce. Each belongs in exactly one throw.\n"
+    1 => "1 is"
+    count => "{count} are"
   }
+
+  "Hint: you've found every bounce, but {missing} no longer on the pond.\n"
+    + "Look again at the rings that you erased, replaced or undid.\n"
 }

@@ -173,6 +173,13 @@ test "a ring of the wrong size that was erased doesn't keep its bounce from bein
     == "Hint: a stone bounced at p10:3. It's marked for you.\nMarks: p10:3\nUnexplained: 70 cells."
 }
 
+fn no_longer_on_the_pond(so_many_are: Str) -> Text {
+  """
+    Hint: you've found every bounce, but {so_many_are} no longer on the pond.
+    Look again at the rings that you erased, replaced or undid.
+    """
+}
+
 test "with nothing left to reveal, a hint points at the player's mistake" {
   (line, text) = each(
     ("mark a1:2", "Hint: no stone bounced under your ring a1:2."),
@@ -855,6 +862,64 @@ test "whatever was tried and erased, hints reveal just the bounces that were nev
     } else {
       "Hint: look again at the cells where you erased a ring."
     }
+}
+
+// What becomes of a hidden stone once it's found, as a throw or a bounce at a time.
+type StoneFate = kept | erased | undone | split([BounceFate; 4]) | hinted_and_undone
+type BounceFate = kept | erased | replaced
+
+fn play_lines(edit game: Game, lines: Str) {
+  for line in lines.split(';') { expect respond(edit game, line).outcome != :refused }
+}
+
+// Returns how many of the stone's bounces are left off the pond.
+fn find_and_lose(edit game: Game, stone: [Bounce], fate: StoneFate) -> Int {
+  throw = "throw {notation.bounce_names(stone)}"
+  number = game.thrown.size + 1
+  play_lines(edit game, match fate {
+    :kept => throw
+    :erased => "{throw};erase {number}"
+    :undone => "{throw};undo"
+    :split(_) => "{throw};split {number}"
+    :hinted_and_undone => "hint;undo;".repeat(stone.size)
+  })
+
+  :split(fates) = fate else return if fate is :kept { 0 } else { stone.size }
+  for i, bounce in stone {
+    cell = notation.cell_name(bounce.cell)
+    play_lines(edit game, match fates[i] {
+      :kept => continue
+      :erased => "erase {cell}"
+      :replaced => "mark {cell}:9;erase {cell}"
+    })
+  }
+
+  fates[..stone.size].count(each => each != :kept)
+}
+
+test "however found bounces left the pond, a hint says how many did, and isn't a move" (
+  level: ponds.Level,
+  number: u32,
+  fates: [StoneFate; 4],
+) {
+  pond = ponds.generate(level, number)
+  stones = List.filled_by(pond.hidden.size, i => (pond.hidden[i], fates[i]))
+  var game = Game.new(pond), missing = 0
+
+  // The hints come last, so that they have only their own stones left to reveal.
+  for (stone, fate) in stones.sorted_by(each => each.1 is :hinted_and_undone) {
+    missing += find_and_lose(edit game, stone.bounces, fate)
+  }
+
+  text = match missing {
+    0 => "Hint: you've found every bounce. Each belongs in exactly one throw."
+    1 => no_longer_on_the_pond("1 is")
+    else => no_longer_on_the_pond("{missing} are")
+  }
+
+  moves = game.past.size
+  expect respond(edit game, "hint") == Reply { text }
+  expect game.past.size == moves
 }
 
 test "a refusal says what was wrong" {
