@@ -1,10 +1,7 @@
 # Notes
 
 ## Open questions about the spec
-- Should `undo` make a found bounce unfound? Its ticket takes a move back "as though I had never made
-  it", but SPEC.md and rule 5 say that a hint never reveals a bounce that's already found. Rule 5 is
-  kept, since the player has still seen that bounce. So on easy pond 3, `hint`, `undo`, `hint` reveals
-  p10:3 and then u7:3, and not p10:3 twice.
+None.
 
 ## Rules that must always hold
 1. Every height that I'm shown is the exact sum of the rings that pass through that cell.
@@ -13,7 +10,9 @@
    bounces, all on the pond and with a radius from 1 to 9.
 3. I win exactly when my throws reproduce the picture, whether or not they're the hidden ones.
 4. Every pond can be won, and none is won before I start.
-5. A hint never reveals a bounce that I've already found, by `add` or otherwise, and never lies.
+5. A hint never reveals a bounce that I've already found, by `add` or otherwise, and never lies, whether
+   about a ring or about how many are missing. A found bounce stays found, even after `undo`, so the hint
+   that counts the missing ones names no cell and no radius.
 6. A line that's refused changes nothing.
 7. A level and a number give the same pond in every release, so that I can pass them on.
 8. However many wrong rings I've tried and erased, hints can still reveal every bounce that I haven't
@@ -60,8 +59,9 @@
   never replaces a mark. Of equally wide ones, it takes the first that `giveup` would list.
 - When there's no such bounce, a hint points out a ring that's misplaced or of the wrong size, then one
   that's on the pond more than once, as a throw or a mark. Failing those, every bounce has been found,
-  and it says to look again at erased rings if one is missing, or else that all are found. A ring that
-  `undo` took away counts as erased. Hints are free.
+  and it says so. If any hidden bounces are neither marked nor thrown, it adds how many, as in `but 1 is no
+  longer on the pond`, in the same words however they went. None of these hints draws the pond. Hints
+  are free.
 - A move is one accepted line of `mark`, `throw`, `add`, `split` or `erase`, even one that left the pond
   as it was, or a `hint` that marks a bounce. `undo` takes back the latest move that still stands, and
   passes over every other line. There's no redo.

@@ -37,8 +37,11 @@ is colored on a terminal, unless NO_COLOR is set.
 
 `undo`, or `u`, takes back your last move: a `mark`, `throw`, `add`, `split` or `erase` that was accepted,
 or a `hint` that marked a bounce. Your throws, their numbers and your marks are then as they were before
-it. Another `undo` takes back the move before that, and so on to the start. There's no redo. A bounce
-that you've found stays found, so no hint is spent on it again.
+it. Another `undo` takes back the move before that, and so on to the start. There's no redo.
+
+**No hint will give back a bounce that you found and then erased, replaced or undid,** even if it was a hint
+that found it. It stays found. Once you've found them all and have no wrong ring, a hint tells you how many
+are no longer on the pond, but not where they were.
 
 ## Working on one stone
 Each of these commands is also known by its first letter.
@@ -102,8 +105,9 @@ The leftover pond is the picture with your rings taken away. Your rings are thos
   the widest of the other hidden bounces, whatever wrong rings you've tried and erased.
 - With no bounce to reveal, a hint points out a ring of yours that isn't a hidden one, or a second copy of
   one that is, if you have either. What it says of that ring is true.
-- A hint says to look again only when every missing bounce was once found. It says that all are found
-  only when the leftover pond is flat.
+- A hint says that you've found every bounce only when you have. If it counts some as no longer on the
+  pond, that's exactly how many hidden bounces are neither among your marks nor in your throws, and it's
+  never 0. Otherwise the leftover pond is flat.
 - A pond has its level's number of stones, and keeps to its level's bounces, radii and directions. No two
   hidden bounces share a cell, since the search checks that of every pond and tries again.
 - The program never panics, whatever you type. That doesn't cover running out of memory, or output that

@@ -10,7 +10,7 @@ pub type Hint =
   | too_wide(Bounce)
   | too_narrow(Bounce)
   | repeated(Bounce)
-  | taken_back  // The bounces that are missing were all found, and then erased or replaced.
+  | taken_back(missing: Size)  // All are found, but this many were erased, replaced or undone.
   | all_found
 
 spec fn is_true(hint: Hint, game: Game) -> Bool {
@@ -24,7 +24,8 @@ spec fn is_true(hint: Hint, game: Game) -> Bool {
     :too_narrow(ring) => placed.has(ring)
       and any bounce in hidden { bounce.cell == ring.cell and bounce.radius > ring.radius }
     :repeated(ring) => placed.count_of(ring) > 1
-    :taken_back => (any bounce in hidden { not placed.has(bounce) })
+    :taken_back(missing) => missing > 0
+      and missing == hidden.count(bounce => not placed.has(bounce))
       and every bounce in hidden { game.named.has(bounce) }
     :all_found => every bounce in hidden { placed.has(bounce) and game.named.has(bounce) }
   }
@@ -45,7 +46,7 @@ spec fn is_most_useful(hint: Hint, game: Game) -> Bool {
     }
     :stray(ring) | :too_wide(ring) | :too_narrow(ring) => not hidden.has(ring)
     :repeated(ring) => hidden.has(ring) and placed.count_of(ring) > hidden.count_of(ring)
-    :taken_back | :all_found => every ring: Bounce {
+    :taken_back(_) | :all_found => every ring: Bounce {
       placed.count_of(ring) <= hidden.count_of(ring)
     }
   }
@@ -91,7 +92,8 @@ pub fn choose(game: Game) -> Hint {
   surplus = placed.first_where(ring => copies(placed, ring) > copies(hidden, ring))
   if surplus is some(ring) { return :repeated(ring) }
 
-  if not hidden.all(bounce => placed.has(bounce)) { return :taken_back }
+  missing = hidden.count(bounce => not placed.has(bounce))
+  if missing > 0 { return :taken_back(missing) }
 
   // Every hidden ring has been placed, and none too often, so the two cancel exactly.
   prove is_permutation(placed, hidden) by {
@@ -125,7 +127,7 @@ pub proof fn only_naming_a_bounce_finds_it(states: [Game], steps: [Step], bounce
   }
 
   // Nobody is sent to look again for a bounce that they never had.
-  claim if hidden.has(bounce) and choose(game) is :taken_back | :all_found { was_named }
+  claim if hidden.has(bounce) and choose(game) is :taken_back(_) | :all_found { was_named }
 
   remembers_what_was_named(states, steps, steps.size, bounce)
 }

@@ -81,7 +81,10 @@ pub fn hint(given: Hint) -> Text {
     :too_wide(ring) => "your ring {bounce_name(ring)} is too wide."
     :too_narrow(ring) => "your ring {bounce_name(ring)} is too narrow."
     :repeated(ring) => "your ring {bounce_name(ring)} is on the pond more than once."
-    :taken_back => "look again at the cells where you erased a ring."
+    :taken_back(missing) => """
+      you've found every bounce, but {missing.with_noun("is", "are")} no longer on the pond.
+      Look again at the rings that you erased, replaced or undid.
+      """
     :all_found => "you've found every bounce. Each belongs in exactly one throw."
   }
 

@@ -173,7 +173,14 @@ test "a ring of the wrong size that was erased doesn't keep its bounce from bein
     == "Hint: a stone bounced at p10:3. It's marked for you.\nMarks: p10:3\nUnexplained: 70 cells."
 }
 
-fn no_longer_on_the_pond(so_many_are: Str) -> Text {
+// The hint once every bounce is found and no ring is wrong.
+fn last_hint(missing: Int) -> Text {
+  so_many_are = match missing {
+    0 => return "Hint: you've found every bounce. Each belongs in exactly one throw."
+    1 => "1 is"
+    else => "{missing} are"
+  }
+
   """
     Hint: you've found every bounce, but {so_many_are} no longer on the pond.
     Look again at the rings that you erased, replaced or undid.
@@ -186,8 +193,8 @@ test "with nothing left to reveal, a hint points at the player's mistake" {
     ("mark j10:4", "Hint: your ring j10:4 is too wide."),
     ("throw p10:3 j10:2 i10:1", "Hint: no stone bounced under your ring i10:1."),
     ("mark j10:1", "Hint: your ring j10:1 is too narrow."),
-    ("undo", "Hint: look again at the cells where you erased a ring."),
-    ("erase j10", "Hint: look again at the cells where you erased a ring."),
+    ("undo", last_hint(6)),
+    ("erase j10", last_hint(1)),
   )
 
   var game = sample_game()
@@ -261,7 +268,8 @@ test "a ring that's replaced on its own line has still found its bounce" {
     Unexplained: 60 cells.
     Marks: u7:3 j10:2 u13:2 h10:1 u16:1
     Unexplained: 28 cells.
-    Hint: look again at the cells where you erased a ring.
+    Hint: you've found every bounce, but 1 is no longer on the pond.
+    Look again at the rings that you erased, replaced or undid.
     """
 }
 
@@ -856,12 +864,7 @@ test "whatever was tried and erased, hints reveal just the bounces that were nev
       .starts_with("Hint: a stone bounced at {notation.bounce_name(bounce)}.")
   }
 
-  expect respond(edit game, "hint").text
-    == if unfound == hidden {
-      "Hint: you've found every bounce. Each belongs in exactly one throw."
-    } else {
-      "Hint: look again at the cells where you erased a ring."
-    }
+  expect respond(edit game, "hint").text == last_hint(hidden.size - unfound.size)
 }
 
 // What becomes of a hidden stone once it's found, as a throw or a bounce at a time.
@@ -911,14 +914,8 @@ test "however found bounces left the pond, a hint says how many did, and isn't a
     missing += find_and_lose(edit game, stone.bounces, fate)
   }
 
-  text = match missing {
-    0 => "Hint: you've found every bounce. Each belongs in exactly one throw."
-    1 => no_longer_on_the_pond("1 is")
-    else => no_longer_on_the_pond("{missing} are")
-  }
-
   moves = game.past.size
-  expect respond(edit game, "hint") == Reply { text }
+  expect respond(edit game, "hint") == Reply { text: last_hint(missing) }
   expect game.past.size == moves
 }
 
