@@ -773,6 +773,100 @@ test "a hint counts the bounces of an undone mark and an undone hint alike" {
     """
 }
 
+test "a mark is erased as it's written, and that's undone as an erase" {
+  lines = "mark p10:3 c3:2;erase p10:3;erase p10:3;undo;E C3:2;erase p10"
+  expect answers(:easy, 3, lines) == """
+    Marks: p10:3 c3:2
+    Unexplained: 90 cells.
+    Marks: c3:2
+    Unexplained: 116 cells.
+    You have no mark at p10. To erase a throw, give its number.
+    Took back your last erase.
+    Marks: p10:3 c3:2
+    Unexplained: 90 cells.
+    Marks: p10:3
+    Unexplained: 70 cells.
+    Unexplained: 96 cells.
+    """
+}
+
+test "an erase with another radius than the mark's is refused, and finds nothing" {
+  lines = "mark p10:4;erase p10:3;undo;hint"
+  expect answers(:easy, 3, lines) == """
+    Marks: p10:4
+    Unexplained: 106 cells.
+    Your mark there is p10:4, not p10:3.
+    Took back your last mark.
+    Unexplained: 96 cells.
+    Hint: a stone bounced at p10:3. It's marked for you.
+    Marks: p10:3
+    Unexplained: 70 cells.
+    """
+}
+
+test "an erase with a radius goes by the mark on that cell, and never by a throw" {
+  lines = "throw p10:3 j10:2 h10:1;erase p10:3;mark p10:2;erase p10:3;erase p10:2"
+  expect answers(:easy, 3, lines) == """
+    Throw 1: p10:3 j10:2 h10:1
+    Unexplained: 51 cells.
+    You have no mark at p10. To erase a throw, give its number.
+    Throw 1: p10:3 j10:2 h10:1
+    Marks: p10:2
+    Unexplained: 71 cells.
+    Your mark there is p10:2, not p10:3.
+    Throw 1: p10:3 j10:2 h10:1
+    Unexplained: 51 cells.
+    """
+}
+
+test "an erase reports a bad cell or radius as a mark does, and takes just one word" {
+  lines = "mark p10:3 j10:2;erase z9:3;erase p10:0;erase c3:10;erase p10:;erase 1:3;"
+    + "erase p10:3 j10:2;look"
+  expect answers(:easy, 3, lines) == """
+    Marks: p10:3 j10:2
+    Unexplained: 60 cells.
+    "z9" isn't a cell. They run from a1 to x16.
+    "0" isn't a radius. It can be 1 to 9.
+    "10" isn't a radius. It can be 1 to 9.
+    "" isn't a radius. It can be 1 to 9.
+    "1" isn't a cell. They run from a1 to x16.
+    Write it like this: erase c3
+    Marks: p10:3 j10:2
+    Unexplained: 60 cells.
+    """
+}
+
+test "a wrong ring is erased as a hint wrote it, and then the missing bounces are counted" {
+  lines = "throw s7:6 s11:3 s14:2 s15:1;throw e12:3 j7:2 n3:1;"
+    + "mark n6:4 j8:3 h9:2 d8:4 g5:3 h4:2 h4:1;erase 1;hint;erase h4:1;hint;"
+    + "mark s7:6 s11:3 s14:2 s15:1 h4:2;hint"
+  expect answers(:hard, 42, lines) == """
+    Throw 1: s7:6 s11:3 s14:2 s15:1
+    Unexplained: 130 cells.
+    Throw 1: s7:6 s11:3 s14:2 s15:1
+    Throw 2: e12:3 j7:2 n3:1
+    Unexplained: 111 cells.
+    Throw 1: s7:6 s11:3 s14:2 s15:1
+    Throw 2: e12:3 j7:2 n3:1
+    Marks: n6:4 d8:4 j8:3 g5:3 h9:2 h4:1
+    Unexplained: 21 cells.
+    Throw 1: e12:3 j7:2 n3:1
+    Marks: n6:4 d8:4 j8:3 g5:3 h9:2 h4:1
+    Unexplained: 104 cells.
+    Hint: your ring h4:1 is too narrow.
+    Throw 1: e12:3 j7:2 n3:1
+    Marks: n6:4 d8:4 j8:3 g5:3 h9:2
+    Unexplained: 103 cells.
+    Hint: you've found every bounce, but 5 are no longer on the pond.
+    Look again at the rings that you erased, replaced or undid.
+    Throw 1: e12:3 j7:2 n3:1
+    Marks: s7:6 n6:4 d8:4 j8:3 g5:3 s11:3 h9:2 s14:2 h4:2 s15:1
+    Every ripple is explained. To finish, join your marks into throws.
+    If a mark belongs in one of your throws, use add. To regroup a throw, use split.
+    Hint: you've found every bounce. Each belongs in exactly one throw.
+    """
+}
+
 table Spot | cell: Str {
   first    | "p10"
   second   | "j10"
