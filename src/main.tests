@@ -105,6 +105,7 @@ type Step =
   | follow_throw(ThrowNumber)
   | split(ThrowNumber)
   | erase_mark(bounce: Pick)
+  | erase_ring(bounce: Pick, Slip)
   | erase_throw(ThrowNumber)
   | undo
   | hint
@@ -175,6 +176,10 @@ fn take_step(edit plain: Model, stones: [List<Ring>], step: Step) -> (Text, Text
       cell = bounces[pick % bounces.size].cell()
       ("erase {cell}", plain.erase_mark(cell))
     }
+    :erase_ring(pick, slip) => {
+      ring = slipped(bounces[pick % bounces.size], slip)
+      ("erase {ring.name()}", plain.erase_ring(ring))
+    }
     :erase_throw(number) => ("erase {number}", plain.erase_throw(number))
     :undo => ("undo", plain.undo())
     :hint => ("hint", plain.hint())
@@ -235,6 +240,10 @@ test "a game with every kind of step prints what the model does" with scenarios 
     :mark(4, :too_narrow),
     :hint,
     :join_marks(1),
+    :erase_ring(4, :exact),
+    :erase_ring(4, :too_narrow),
+    :erase_ring(4, :too_narrow),
+    :undo,
     :erase_mark(4),
     :hint,
     :erase_mark(4),

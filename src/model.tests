@@ -275,6 +275,14 @@ pub fn Model.erase_mark(edit self, cell: Str) -> Text {
   @look()
 }
 
+pub fn Model.erase_ring(edit self, ring: Ring) -> Text {
+  if ring_on(@marks, ring.cell()) is some(mark) and mark != ring {
+    return "Your mark there is {mark.name()}, not {ring.name()}.\n"
+  }
+
+  @erase_mark(ring.cell())
+}
+
 pub fn Model.erase_throw(edit self, number: Int) -> Text {
   if @thrown.get(number - 1) is none { return "You have no throw {number}.\n" }
   @begin_move("erase")

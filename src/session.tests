@@ -1013,6 +1013,44 @@ test "however found bounces left the pond, a hint says how many did, and isn't a
   expect game.past.size == moves
 }
 
+// The marks, as the player reads them under the pond.
+fn listed_marks(reply: Reply) -> List<Str> {
+  reply.text.lines()
+    .filter_map(line => line.strip_prefix("Marks: "))
+    .flat_map(names => names.words().list())
+}
+
+type FewBounces = List<Bounce> where it.size <= 8
+
+test "any mark is erased as it's listed, and by no other radius, and no other ring goes" (
+  on_throw: water.Radius,
+  others: FewBounces,
+) {
+  var game = sample_game()
+  play_lines(edit game, "throw p10:3 j10:2 h10:1")
+  before = respond(edit game, "mark p10:{on_throw} {notation.bounce_names(others)}")
+  names = listed_marks(before)
+  expect not names.is_empty()
+  for name in names {
+    cell = name.cut(':').0
+    for radius in 1..=9 {
+      other = "{cell}:{radius}"
+      if other == name { continue }
+      expect respond(edit game, "erase {other}")
+        == Reply { text: "Your mark there is {name}, not {other}.", outcome: :refused }
+    }
+
+    after = respond(edit game, "erase {name}")
+    expect after.text.starts_with("Throw 1: p10:3 j10:2 h10:1\n")
+    expect listed_marks(after) == names.filter(each => each != name)
+    expect respond(edit game, "undo")
+      == Reply { ..before, text: "Took back your last erase.\n{before.text}" }
+
+    expect respond(edit game, "erase {cell}") == after
+    play_lines(edit game, "undo")
+  }
+}
+
 test "a refusal says what was wrong" {
   (line, text) = each(
     ("throw a1:3 d1:2", "A throw needs at least 3 bounces."),
