@@ -22,6 +22,7 @@ None.
 10. After `undo`, my throws, their numbers and my marks are exactly as they were before that move,
     however many moves I take back.
 11. Undoing every move leaves the pond looking as it did at the start.
+12. Any mark, typed after `erase` just as the list of marks shows it, is erased, and no other ring is.
 
 ## Other rules that a player would notice
 - The pond is 24 cells by 16. Every bounce is on it, and a radius is from 1 to 9.
@@ -50,10 +51,12 @@ None.
   no such throw, a missing radius, an illegal `add`. The shape is wrong if a word is missing or extra, or
   if a throw's number isn't plain digits below 2^63. Two or more words after `follow` are all read as
   bounces, so `follow 1 c3` says that "1" isn't a cell.
+- `erase` with a cell and a radius reports the first of these: an extra word, a bad cell, a bad radius, no
+  mark on that cell (even if a throw has that bounce), a mark of another radius.
 - A bounce is found once an accepted `mark`, `throw` or `add`, or a hint, has named both its cell and
   its radius. It stays found if that move is undone, or if that ring is erased or replaced, even on the
   same line, as in `mark p10:3 p10:4`. A ring of another radius finds nothing, and undoes nothing that
-  was found.
+  was found. Naming a ring in `erase` finds nothing.
 - A refused line finds nothing, so a hint may reveal a bounce that only a refused throw named.
 - A hint marks the widest bounce that isn't found and has none of the player's rings on its cell, so it
   never replaces a mark. Of equally wide ones, it takes the first that `giveup` would list.

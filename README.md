@@ -32,8 +32,9 @@ is taken away from the picture, and you win when your throws leave it flat. Thes
     throw u7 u13:2 u16:1
 
 A `mark` pencils in a ring, to see what it explains. A `throw` lists one stone's bounces, earliest
-first. `erase p10` takes back a mark, and `erase 1` a throw. `help` lists the other commands. The pond
-is colored on a terminal, unless NO_COLOR is set.
+first. `erase p10` takes back a mark, and `erase 1` a throw. `erase p10:3` takes back that mark too, but is
+refused if your mark there has another radius. `help` lists the other commands. The pond is colored on a
+terminal, unless NO_COLOR is set.
 
 `undo`, or `u`, takes back your last move: a `mark`, `throw`, `add`, `split` or `erase` that was accepted,
 or a `hint` that marked a bounce. Your throws, their numbers and your marks are then as they were before
@@ -86,6 +87,8 @@ The leftover pond is the picture with your rings taken away. Your rings are thos
   cells. An erasure takes back just the throw or mark that it names. A `split` takes back its throw, and
   marks its bounces as `mark` would. Apart from that, only a hint that marks its bounce, an `undo` and a
   win that clears the marks change your rings.
+- An `erase` with a cell and a radius is accepted exactly when you have that very mark, and then changes the
+  game as erasing by its cell does. It takes away no other ring, and finds no bounce.
 - `undo` takes back the latest move that hasn't been undone, and passes over every line that isn't a
   move. Your throws, their numbers and your marks are then exactly as they were before that move, however
   moves and undos were mixed.
@@ -123,7 +126,8 @@ model's output (src/model.tests). That and other tests cover these:
 - That every line is answered, that the game stops when it's over, the options and the exit codes.
 - Which of two equally wide bounces a hint reveals, and which of several wrong rings it points out.
 - The order and grouping of `follow`'s list, its ranges of radii, and where `*` and `?` are drawn.
-- Which of a line's several faults is reported, and which command `undo` names for each kind of move.
+- Which of a line's several faults is reported, which rings a refused `erase` names, and which command
+  `undo` names for each kind of move.
 - That the advice on how to finish can be followed.
 - That a number always gives the same pond. Ponds 0 to 500 and 4294967295 of each level are held to their
   throws.

@@ -1,6 +1,6 @@
 // Reads the lines that the player types.
 import ./notation { Landing }
-import ./water { Bounce, Cell, Radius }
+import ./water { Bounce, Radius }
 
 pub table Verb | short: Str | usage: Str           | purpose: Str {
   mark         | "m"        | "mark c3:5"          | "pencil in a ring, to see what it explains"
@@ -27,7 +27,7 @@ pub type Command =
   | throw(List<Landing>)
   | add(number: Int, List<Landing>)
   | split(Int)
-  | erase_mark(Cell)
+  | erase_mark(Landing)
   | erase_throw(Int)
   | undo
   | hint
@@ -62,7 +62,7 @@ pub fn parse(line: Str) -> Command? {
       :add(number, parse_landings(words[2..]))
     (:split, [word]) if notation.parse_number(word) is some(number) => :split(number)
     (:erase, [word]) if notation.parse_number(word) is some(number) => :erase_throw(number)
-    (:erase, [word]) => :erase_mark(notation.parse_cell(word))
+    (:erase, [word]) => :erase_mark(notation.parse_landing(word))
     (:undo, []) => :undo
     (:hint, []) => :hint
     (:look, []) => :look

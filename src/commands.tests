@@ -1,3 +1,5 @@
+import ./water { Cell }
+
 test "the example of every command is understood" { expect parse(each(Verb.all).usage) is not none }
 
 test "case and spacing don't matter, and a letter will do for the verb" {
@@ -41,7 +43,9 @@ test "a throw reads back as it was written" (first: Landing, rest: List<Landing>
 }
 
 test "an erasure or a ring reads back as it was written" (cell: Cell, number: Size, size: Radius) {
-  expect parse("erase {notation.cell_name(cell)}") == Command.erase_mark(cell)
+  name = notation.cell_name(cell)
+  expect parse("erase {name}") == Command.erase_mark(Landing { cell, radius: none })
+  expect parse("erase {name}:{size}") == Command.erase_mark(Landing { cell, radius: size })
   expect parse("erase {number}") == Command.erase_throw(number)
   expect parse("ring {size}") == Command.ring(size)
 }

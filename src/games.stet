@@ -78,7 +78,11 @@ spec fn repairs(turn: Turn, thrown: [Throw]) -> Bool {
   }
 }
 
-pub type Refusal = no_such_throw(Int) | no_such_mark(Cell) | nothing_to_undo
+pub type Refusal =
+  | no_such_throw(Int)
+  | no_such_mark(Cell)
+  | other_radius(mark: Bounce, typed: Radius)
+  | nothing_to_undo
 
 spec fn height(bounces: [Bounce], cell: Cell) -> Int {
   bounces.sum(bounce => bounce.height_at(cell))

@@ -157,6 +157,8 @@ pub fn refusal(problem: Refusal) -> Text {
     :no_such_throw(number) => "You have no throw {number}."
     :no_such_mark(cell) =>
       "You have no mark at {cell_name(cell)}. To erase a throw, give its number."
+    :other_radius(mark, radius) =>
+      "Your mark there is {bounce_name(mark)}, not {bounce_name(Bounce { ..mark, radius })}."
     :nothing_to_undo => "There's nothing to undo."
   }
 }
