@@ -1,14 +1,5 @@
+import ./helpers { game_hiding, ring }
 import ./ponds { Level }
-import ./water { Column, Radius, Row }
-
-fn ring(column: Column, row: Row, radius: Radius) -> Bounce {
-  Bounce { cell: Cell { column, row }, radius }
-}
-
-fn game_hiding(paths: [List<Bounce>]) -> Game {
-  hidden = paths.map(path => Throw.of(path))
-  Game.new(Pond.of(:hard, hidden) else panic("these throws make no pond"))
-}
 
 test "the hidden throws win in any order, and not before the last" (level: Level, number: u32) {
   var game = Game.new(ponds.generate(level, number))

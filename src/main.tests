@@ -1,5 +1,6 @@
 // These tests run the real main on a simulated machine.
 import server/scenarios { CommandResult, becomes_true, run_command, start_command }
+import ./helpers { Pick }
 import ./model { Model, Ring }
 import ./throws
 import ./water { Bounce }
@@ -86,7 +87,6 @@ test "the pond is colored only on a terminal that wants it" with scenarios {
 }
 
 // Steps are about a hidden stone or bounce, so that they often meet on a cell, and sometimes win.
-type Pick = Int where 0 <= it < 16
 type Slip = exact | too_wide | too_narrow | mirrored
 type ThrowNumber = Int where 0 <= it <= 3
 type Steps = List<Step> where it.size <= 24

@@ -1,17 +1,11 @@
-import ./ponds { Pond }
-
-// A game that hides these throws, each written as a player would.
-fn game_hiding(lines: [Str]) -> Game {
-  hidden = lines.map(line => Throw.of(line.words().map(word => notation.parse_bounce(word))))
-  Game.new(Pond.of(:hard, hidden) else panic("these throws make no pond"))
-}
-
-fn sample_game() -> Game { game_hiding(["p10:3 j10:2 h10:1", "u7:3 u13:2 u16:1"]) }
+import ./helpers { Pick, game_hiding, parse_bounces, sample_game }
+import ./ponds
 
 test "each throw leaves less to explain, and the last one wins" {
   var game = sample_game()
   first = respond(edit game, "throw u7:3 u13:2 u16:1")
-  expect first.picture == Picture.heights(game_hiding(["p10:3 j10:2 h10:1"]).pond.picture)
+  expect first.picture
+    == Picture.heights(game_hiding([parse_bounces("p10:3 j10:2 h10:1")]).pond.picture)
   expect first.text == "Throw 1: u7:3 u13:2 u16:1\nUnexplained: 47 cells."
   expect first.outcome == :continues
   expect respond(edit game, "throw p10:3 j10:2 h10:1").outcome == :won
@@ -48,7 +42,7 @@ test "marks explain ripples, but only throws win" {
 }
 
 test "a player whose last mark belongs on a throw is told to add it" {
-  var game = game_hiding(["s7:6 s11:3 s14:2 s15:1"])
+  var game = game_hiding([parse_bounces("s7:6 s11:3 s14:2 s15:1")])
   _ = respond(edit game, "throw s7:6 s11:3 s14:2")
   expect respond(edit game, "mark s15:1").text
     == "Throw 1: s7:6 s11:3 s14:2\nMarks: s15:1\n"
@@ -909,7 +903,6 @@ test "no hint names a bounce that was typed or hinted before, or replaces a mark
 }
 
 // A guess is about a hidden bounce or stone, and is erased at once.
-type Pick = Int where 0 <= it < 16
 type Widening = Int where 0 <= it <= 3
 type Guesses = List<Guess> where it.size <= 24
 

@@ -1,8 +1,8 @@
+import ./helpers { parse_bounces }
 import ./notation
 
 fn fitting(line: Str, max_radius: Radius) -> Text {
-  bounces = line.words().map(word => notation.parse_bounce(word))
-  notation.bounce_names(follow(bounces, max_radius).fitting)
+  notation.bounce_names(follow(parse_bounces(line), max_radius).fitting)
 }
 
 test "bounces are listed in the order of travel, however the given ones were typed" {
