@@ -1,7 +1,9 @@
 // What the tests of several subjects share.
+import ./drawing
 import ./games { Game }
 import ./notation
-import ./ponds { Pond }
+import ./ponds { Level, Pond }
+import ./session { Outcome, Reply, respond }
 import ./throws { Throw }
 import ./water { Bounce, Cell, Column, Radius, Row }
 
@@ -27,6 +29,23 @@ pub fn sample_game() -> Game {
 }
 
 expect sample_game().pond.hidden == ponds.generate(:easy, 3).hidden
+
+// Sets a game up, with `;` between the lines. The test fails if one is refused or ends the game,
+// unless that outcome is allowed.
+pub fn play_lines(edit game: Game, lines: Str, allowing: Outcome? = none) {
+  for line in lines.split(';') {
+    outcome = respond(edit game, line).outcome
+    expect outcome == :continues or outcome == allowing
+  }
+}
+
+// The text that a new game prints for the lines, refusals included, without anything that's drawn.
+pub fn answers(level: Level, number: u32, lines: Str) -> Text {
+  var game = Game.new(ponds.generate(level, number))
+  lines.split(';').map(line => respond(edit game, line).text).join("\n")
+}
+
+pub fn drawn(reply: Reply) -> Text { drawing.draw(reply.picture else panic("nothing is drawn")) }
 
 // Chooses one of a pond's hidden stones or bounces, modulo their number. No pond has more than 16.
 pub type Pick = Int where 0 <= it < 16

@@ -1,4 +1,4 @@
-import ./helpers { Pick, game_hiding, parse_bounces, sample_game }
+import ./helpers { Pick, answers, drawn, game_hiding, parse_bounces, play_lines, sample_game }
 import ./ponds
 
 test "each throw leaves less to explain, and the last one wins" {
@@ -13,8 +13,8 @@ test "each throw leaves less to explain, and the last one wins" {
 
 test "a wrong throw adds ripples, and erasing it can win" {
   var game = sample_game()
-  _ = respond(edit game, "throw a1:3 d1:2 e1:1")
-  _ = respond(edit game, "throw u7:3 u13:2 u16:1")
+  play_lines(edit game, "throw a1:3 d1:2 e1:1")
+  play_lines(edit game, "throw u7:3 u13:2 u16:1")
   expect respond(edit game, "throw p10:3 j10:2 h10:1").outcome == :continues
   expect respond(edit game, "picture").picture == Picture.heights(game.pond.picture)
   expect respond(edit game, "erase 1").outcome == :won
@@ -22,7 +22,7 @@ test "a wrong throw adds ripples, and erasing it can win" {
 
 test "a throw is erased by its number, and the later ones move up" {
   var game = sample_game()
-  for row in 1..=3 { _ = respond(edit game, "throw a{row}:3 d{row}:2 e{row}:1") }
+  for row in 1..=3 { play_lines(edit game, "throw a{row}:3 d{row}:2 e{row}:1") }
   expect respond(edit game, "erase 2").text
     .starts_with("Throw 1: a1:3 d1:2 e1:1\nThrow 2: a3:3 d3:2 e3:1\nUnexplained")
 }
@@ -43,7 +43,7 @@ test "marks explain ripples, but only throws win" {
 
 test "a player whose last mark belongs on a throw is told to add it" {
   var game = game_hiding([parse_bounces("s7:6 s11:3 s14:2 s15:1")])
-  _ = respond(edit game, "throw s7:6 s11:3 s14:2")
+  play_lines(edit game, "throw s7:6 s11:3 s14:2")
   expect respond(edit game, "mark s15:1").text
     == "Throw 1: s7:6 s11:3 s14:2\nMarks: s15:1\n"
       + "Every ripple is explained. To finish, join your marks into throws.\n"
@@ -61,7 +61,7 @@ test "once every ripple is explained, doing as the game says wins" (
 ) {
   pond = ponds.generate(level, number)
   var game = Game.new(pond)
-  _ = respond(edit game, "mark {notation.bounce_names(throws.all_bounces(pond.hidden))}")
+  play_lines(edit game, "mark {notation.bounce_names(throws.all_bounces(pond.hidden))}")
   for i, stone in pond.hidden {
     bounces = match portions[i] {
       :nothing => continue
@@ -71,7 +71,7 @@ test "once every ripple is explained, doing as the game says wins" (
     }
 
     if bounces.size >= 3 {
-      _ = respond(edit game, "throw {notation.bounce_names(bounces)}")
+      play_lines(edit game, "throw {notation.bounce_names(bounces)}", allowing: :won)
     }
   }
 
@@ -83,14 +83,14 @@ test "once every ripple is explained, doing as the game says wins" (
     begun = game.thrown.find_where(throw => stone.bounces.has(throw.bounces[0]))
     if may_change and begun is some(at) {
       if not regroups {
-        _ = respond(edit game, "add {at + 1} {notation.bounce_names(marked)}")
+        play_lines(edit game, "add {at + 1} {notation.bounce_names(marked)}", allowing: :won)
         continue
       }
 
-      _ = respond(edit game, "split {at + 1}")
+      play_lines(edit game, "split {at + 1}")
     }
 
-    _ = respond(edit game, "throw {notation.bounce_names(stone.bounces)}")
+    play_lines(edit game, "throw {notation.bounce_names(stone.bounces)}", allowing: :won)
   }
 
   expect game.is_won()
@@ -98,7 +98,7 @@ test "once every ripple is explained, doing as the game says wins" (
 
 test "a mark gives way to a new mark or a throw on its cell" {
   var game = sample_game()
-  _ = respond(edit game, "mark u7:5 a1:1")
+  play_lines(edit game, "mark u7:5 a1:1")
   expect respond(edit game, "mark u7:4").text.starts_with("Marks: u7:4 a1:1\n")
   expect respond(edit game, "throw u7:3 u13:2 u16:1").text.contains("\nMarks: a1:1\n")
   expect respond(edit game, "erase a1").text == "Throw 1: u7:3 u13:2 u16:1\nUnexplained: 47 cells."
@@ -106,8 +106,8 @@ test "a mark gives way to a new mark or a throw on its cell" {
 
 test "a forgotten mark doesn't spoil the win" {
   var game = sample_game()
-  _ = respond(edit game, "mark a1:4")
-  _ = respond(edit game, "throw u7:3 u13:2 u16:1")
+  play_lines(edit game, "mark a1:4")
+  play_lines(edit game, "throw u7:3 u13:2 u16:1")
   last = respond(edit game, "throw p10:3 j10:2 h10:1")
   expect last.outcome == :won and last.picture == Picture.heights(Surface.of([]))
 }
@@ -143,13 +143,13 @@ test "a hint skips a bounce that was found in any way" {
   )
 
   var game = sample_game()
-  for line in lines.split(';') { expect respond(edit game, line).outcome == :continues }
+  play_lines(edit game, lines)
   expect respond(edit game, "hint").text.starts_with("Hint: a stone bounced at u7:3.")
 }
 
 test "a hint skips a bounce while a ring of the wrong size is on its cell" {
   var game = sample_game()
-  expect respond(edit game, each("mark p10:5", "throw p10:4 p14:2 p15:1")).outcome == :continues
+  play_lines(edit game, each("mark p10:5", "throw p10:4 p14:2 p15:1"))
   expect respond(edit game, "hint").text.starts_with("Hint: a stone bounced at u7:3.")
 }
 
@@ -162,7 +162,7 @@ test "a ring of the wrong size that was erased doesn't keep its bounce from bein
   )
 
   var game = sample_game()
-  for line in lines.split(';') { expect respond(edit game, line).outcome == :continues }
+  play_lines(edit game, lines)
   expect respond(edit game, "hint").text
     == "Hint: a stone bounced at p10:3. It's marked for you.\nMarks: p10:3\nUnexplained: 70 cells."
 }
@@ -192,8 +192,8 @@ test "with nothing left to reveal, a hint points at the player's mistake" {
   )
 
   var game = sample_game()
-  _ = respond(edit game, "mark p10:3 j10:2 h10:1 u7:3 u13:2 u16:1")
-  _ = respond(edit game, line)
+  play_lines(edit game, "mark p10:3 j10:2 h10:1 u7:3 u13:2 u16:1")
+  play_lines(edit game, line)
   expect respond(edit game, "hint") == Reply { text }
 }
 
@@ -205,16 +205,10 @@ test "with nothing left to reveal, a hint points at a ring that was placed twice
   )
 
   var game = sample_game()
-  _ = respond(edit game, "mark p10:3 j10:2 h10:1 u7:3 u13:2 u16:1")
-  for line in lines.split(';') { expect respond(edit game, line).outcome == :continues }
+  play_lines(edit game, "mark p10:3 j10:2 h10:1 u7:3 u13:2 u16:1")
+  play_lines(edit game, lines)
   expect respond(edit game, "hint")
     == Reply { text: "Hint: your ring p10:3 is on the pond more than once." }
-}
-
-// The lines of text that a game prints after its opening, without the pictures.
-fn answers(level: ponds.Level, number: u32, lines: Str) -> Text {
-  var game = Game.new(ponds.generate(level, number))
-  lines.split(';').map(line => respond(edit game, line).text).join("\n")
 }
 
 test "a guess that was too wide and is erased leaves its bounce to be revealed" {
@@ -312,10 +306,7 @@ test "the widest bounce waits until its cell is free" {
 
 test "a split throw becomes marks, in place of those on its cells, and later throws move up" {
   var game = sample_game()
-  for line in ["throw p10:3 j10:2 h10:1", "throw u7:4 u13:2 u16:1", "mark j10:4 c3:2"] {
-    _ = respond(edit game, line)
-  }
-
+  play_lines(edit game, "throw p10:3 j10:2 h10:1;throw u7:4 u13:2 u16:1;mark j10:4 c3:2")
   expect respond(edit game, "split 3") == Reply { text: "You have no throw 3.", outcome: :refused }
   expect respond(edit game, "split 1").text
     == "Throw 1: u7:4 u13:2 u16:1\nMarks: p10:3 c3:2 j10:2 h10:1\nUnexplained: 75 cells."
@@ -324,7 +315,7 @@ test "a split throw becomes marks, in place of those on its cells, and later thr
 test "splitting a surplus throw wins, and leaves no marks" {
   var game = sample_game()
   for path in ["p10:3 j10:2 h10:1", "p10:3 j10:2 g10:1", "u7:3 u13:2 u16:1"] {
-    _ = respond(edit game, "throw {path}")
+    play_lines(edit game, "throw {path}")
   }
 
   last = respond(edit game, "s 2")
@@ -369,16 +360,13 @@ test "a refused add reports its first fault, with equally wide rings as typed" {
   )
 
   var game = sample_game()
-  _ = respond(edit game, "throw h5:5 m5:4 p5:3")
+  play_lines(edit game, "throw h5:5 m5:4 p5:3")
   expect respond(edit game, line) == Reply { text, outcome: :refused }
 }
 
 test "an add replaces only the marks on the added cells, and its throw keeps its number" {
   var game = sample_game()
-  for line in ["throw h5:5 m5:4 p5:3", "throw a1:3 d1:2 e1:1", "mark r5:7 s5:1 m5:6 c3:2"] {
-    _ = respond(edit game, line)
-  }
-
+  play_lines(edit game, "throw h5:5 m5:4 p5:3;throw a1:3 d1:2 e1:1;mark r5:7 s5:1 m5:6 c3:2")
   expect respond(edit game, "add 1 s5 r5:2").text
     .starts_with("Throw 1: h5:5 m5:4 p5:3 r5:2 s5:1\nThrow 2: a1:3 d1:2 e1:1\nMarks: m5:6 c3:2\n")
 }
@@ -386,10 +374,10 @@ test "an add replaces only the marks on the added cells, and its throw keeps its
 test "adding the last bounce wins, and leaves no marks" {
   var game = Game.new(ponds.generate(:hard, 42))
   for path in ["s7:6 s14:2 s15:1", "e12:3 j7:2 n3:1", "n6:4 j8:3 h9:2", "d8:4 g5:3 h4:2"] {
-    _ = respond(edit game, "throw {path}")
+    play_lines(edit game, "throw {path}")
   }
 
-  _ = respond(edit game, each("mark s11:3", "mark s11:3 a1:4"))
+  play_lines(edit game, each("mark s11:3", "mark s11:3 a1:4"))
   last = respond(edit game, "a 1 s11")
   expect last.outcome == :won
   expect last.text == """
@@ -414,14 +402,9 @@ test "a bounce that was added stays found after its throw is erased" {
     """
 }
 
-fn drawn(reply: Reply) -> Text { drawing.draw(reply.picture else panic("nothing is drawn")) }
-
 test "centers shows a mark's radius, or else the lowest throw number, above the lines of look" {
   var game = sample_game()
-  for line in ["throw p10:3 j10:2 h10:1", "throw p10:3 j10:2 g10:1", "mark j10:4 c3:2"] {
-    _ = respond(edit game, line)
-  }
-
+  play_lines(edit game, "throw p10:3 j10:2 h10:1;throw p10:3 j10:2 g10:1;mark j10:4 c3:2")
   reply = respond(edit game, "centers")
   expect drawn(reply).lines()[10]
     == "10  .  .  .  .  .  . #2 #1  .  4  .  .  .  .  . #1  .  .  .  .  .  .  .  .  10"
@@ -430,9 +413,9 @@ test "centers shows a mark's radius, or else the lowest throw number, above the 
 
 test "centers widens its columns only for a throw number that shows" {
   var game = sample_game()
-  for _ in 0..10 { _ = respond(edit game, "throw a1:3 d1:2 e1:1") }
+  for _ in 0..10 { play_lines(edit game, "throw a1:3 d1:2 e1:1") }
   expect drawn(respond(edit game, "c")).contains("\n 1 #1  .  . #1 #1  .  .")
-  _ = respond(edit game, "throw a1:3 d1:2 f1:1")
+  play_lines(edit game, "throw a1:3 d1:2 f1:1")
   expect drawn(respond(edit game, "c")).contains("\n 1  #1   .   .  #1  #1 #11   .")
 }
 
@@ -500,7 +483,7 @@ test "a throw is followed by its number, before and after a bounce is added" {
 
 test "follow flags its cells on the leftover pond, and draws nothing if nothing fits" {
   var game = Game.new(ponds.generate(:hard, 42))
-  _ = respond(edit game, "mark n6:4 j8:3")
+  play_lines(edit game, "mark n6:4 j8:3")
   expect drawn(respond(edit game, "follow j4:4 p4:2")).lines()[4]
     == " 4 ?. ?+ ?+ +2  . +2  -  . -2*+2  .  .  +?+2 ?. *. ?. ?. ?. ?. ?.  .  -  +  4"
   expect respond(edit game, "follow j4:4 p4:4")
@@ -878,16 +861,16 @@ test "no hint names a bounce that was typed or hinted before, or replaces a mark
   for step in steps {
     match step {
       :mark(spot, radius) => {
-        _ = respond(edit game, "mark {spot.cell}:{radius}")
+        play_lines(edit game, "mark {spot.cell}:{radius}")
         seen.push("{spot.cell}:{radius}")
       }
-      :erase(spot) => _ = respond(edit game, "erase {spot.cell}")
+      :erase(spot) => play_lines(edit game, "erase {spot.cell}", allowing: :refused)
       :throw => {
-        _ = respond(edit game, "throw u7:3 u13:2 u16:1")
+        play_lines(edit game, "throw u7:3 u13:2 u16:1")
         seen.append(["u7:3", "u13:2", "u16:1"])
       }
-      :erase_throw => _ = respond(edit game, "erase 1")
-      :undo => _ = respond(edit game, "undo")
+      :erase_throw => play_lines(edit game, "erase 1", allowing: :refused)
+      :undo => play_lines(edit game, "undo", allowing: :refused)
       :hint => {
         marks = game.marks
         reply = respond(edit game, "hint")
@@ -931,8 +914,8 @@ fn guess_and_erase(edit game: Game, guess: Guess) -> List<Bounce> {
     ("mark", notation.cell_name(rings[0].cell))
   }
 
-  expect respond(edit game, "{verb} {notation.bounce_names(rings)}").outcome == :continues
-  expect respond(edit game, "erase {target}").outcome == :continues
+  play_lines(edit game, "{verb} {notation.bounce_names(rings)}")
+  play_lines(edit game, "erase {target}")
   rings
 }
 
@@ -958,21 +941,20 @@ test "whatever was tried and erased, hints reveal just the bounces that were nev
 type StoneFate = kept | erased | undone | split([BounceFate; 4]) | hinted_and_undone
 type BounceFate = kept | erased | replaced
 
-fn play_lines(edit game: Game, lines: Str) {
-  for line in lines.split(';') { expect respond(edit game, line).outcome != :refused }
-}
-
 // Returns how many of the stone's bounces are left off the pond.
 fn find_and_lose(edit game: Game, stone: [Bounce], fate: StoneFate) -> Int {
   throw = "throw {notation.bounce_names(stone)}"
   number = game.thrown.size + 1
-  play_lines(edit game, match fate {
+  lines = match fate {
     :kept => throw
     :erased => "{throw};erase {number}"
     :undone => "{throw};undo"
     :split(_) => "{throw};split {number}"
     :hinted_and_undone => "hint;undo;".repeat(stone.size)
-  })
+  }
+
+  // The last stone's throw wins if all the others were kept.
+  play_lines(edit game, lines, allowing: :won)
 
   :split(fates) = fate else return if fate is :kept { 0 } else { stone.size }
   for i, bounce in stone {
