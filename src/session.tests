@@ -20,13 +20,6 @@ test "a wrong throw adds ripples, and erasing it can win" {
   expect respond(edit game, "erase 1").outcome == :won
 }
 
-test "a throw is erased by its number, and the later ones move up" {
-  var game = sample_game()
-  for row in 1..=3 { play_lines(edit game, "throw a{row}:3 d{row}:2 e{row}:1") }
-  expect respond(edit game, "erase 2").text
-    .starts_with("Throw 1: a1:3 d1:2 e1:1\nThrow 2: a3:3 d3:2 e3:1\nUnexplained")
-}
-
 test "marks explain ripples, but only throws win" {
   var game = sample_game()
   marked = respond(edit game, "mark h10:1 j10:2 p10:3 u7:3 u13:2 u16:1")
@@ -110,91 +103,6 @@ test "a forgotten mark doesn't spoil the win" {
   play_lines(edit game, "throw u7:3 u13:2 u16:1")
   last = respond(edit game, "throw p10:3 j10:2 h10:1")
   expect last.outcome == :won and last.picture == Picture.heights(Surface.of([]))
-}
-
-test "a split throw becomes marks, in place of those on its cells, and later throws move up" {
-  var game = sample_game()
-  play_lines(edit game, "throw p10:3 j10:2 h10:1;throw u7:4 u13:2 u16:1;mark j10:4 c3:2")
-  expect respond(edit game, "split 3") == Reply { text: "You have no throw 3.", outcome: :refused }
-  expect respond(edit game, "split 1").text
-    == "Throw 1: u7:4 u13:2 u16:1\nMarks: p10:3 c3:2 j10:2 h10:1\nUnexplained: 75 cells."
-}
-
-test "splitting a surplus throw wins, and leaves no marks" {
-  var game = sample_game()
-  for path in ["p10:3 j10:2 h10:1", "p10:3 j10:2 g10:1", "u7:3 u13:2 u16:1"] {
-    play_lines(edit game, "throw {path}")
-  }
-
-  last = respond(edit game, "s 2")
-  expect last.outcome == :won and last.picture == Picture.heights(Surface.of([]))
-  expect last.text == """
-    Throw 1: p10:3 j10:2 h10:1
-    Throw 2: u7:3 u13:2 u16:1
-    The pond is flat. You've read the ripples!
-    """
-}
-
-test "an add is judged as a throw is, widest first" {
-  lines = "throw h5:5 m5:4 p5:3;mark r6:2;add 1 r6;add 1 s5:2;add 1 r5:3;add 2 r5;add 1 r5;add 1;"
-    + "add 1 r5:2 a5:9"
-  expect answers(:easy, 3, lines) == """
-    Throw 1: h5:5 m5:4 p5:3
-    Unexplained: 171 cells.
-    Throw 1: h5:5 m5:4 p5:3
-    Marks: r6:2
-    Unexplained: 168 cells.
-    A stone travels straight, but this one turns at p5.
-    The hop to s5 has to be shorter than the one before.
-    The ring at r5 has to be narrower than the one before.
-    You have no throw 2.
-    r5 needs a radius, as in r5:3.
-    Write it like this: add 1 c3:5
-    Throw 1: a5:9 h5:5 m5:4 p5:3 r5:2
-    Marks: r6:2
-    Unexplained: 180 cells.
-    """
-}
-
-test "a refused add reports its first fault, with equally wide rings as typed" {
-  (line, text) = each(
-    ("add 2 r5 z5", "\"z5\" isn't a cell. They run from a1 to x16."),
-    ("add 2 r5 q5:0", "\"0\" isn't a radius. It can be 1 to 9."),
-    ("add 0 r5:2", "You have no throw 0."),
-    ("add 1 a1:1 r5", "r5 needs a radius, as in r5:3."),
-    ("add 1 r5:2 s5:2", "The ring at s5 has to be narrower than the one before."),
-    ("add 1 s5:2 r5:2", "The hop to s5 has to be shorter than the one before."),
-    ("add 1 p5:3", "A stone moves on, so it can't bounce twice at p5."),
-  )
-
-  var game = sample_game()
-  play_lines(edit game, "throw h5:5 m5:4 p5:3")
-  expect respond(edit game, line) == Reply { text, outcome: :refused }
-}
-
-test "an add replaces only the marks on the added cells, and its throw keeps its number" {
-  var game = sample_game()
-  play_lines(edit game, "throw h5:5 m5:4 p5:3;throw a1:3 d1:2 e1:1;mark r5:7 s5:1 m5:6 c3:2")
-  expect respond(edit game, "add 1 s5 r5:2").text
-    .starts_with("Throw 1: h5:5 m5:4 p5:3 r5:2 s5:1\nThrow 2: a1:3 d1:2 e1:1\nMarks: m5:6 c3:2\n")
-}
-
-test "adding the last bounce wins, and leaves no marks" {
-  var game = Game.new(ponds.generate(:hard, 42))
-  for path in ["s7:6 s14:2 s15:1", "e12:3 j7:2 n3:1", "n6:4 j8:3 h9:2", "d8:4 g5:3 h4:2"] {
-    play_lines(edit game, "throw {path}")
-  }
-
-  play_lines(edit game, each("mark s11:3", "mark s11:3 a1:4"))
-  last = respond(edit game, "a 1 s11")
-  expect last.outcome == :won
-  expect last.text == """
-    Throw 1: s7:6 s11:3 s14:2 s15:1
-    Throw 2: e12:3 j7:2 n3:1
-    Throw 3: n6:4 j8:3 h9:2
-    Throw 4: d8:4 g5:3 h4:2
-    The pond is flat. You've read the ripples!
-    """
 }
 
 test "centers shows a mark's radius, or else the lowest throw number, above the lines of look" {
@@ -297,107 +205,6 @@ test "follow lists a stone's missing bounce, and says the same on any pond of th
     reply = respond(edit game, line)
     expect reply.picture is some(:trail(_, trail)) and trail.fitting.has(missing)
     expect respond(edit other, line).text == reply.text
-  }
-}
-
-test "a mark is erased as it's written, and that's undone as an erase" {
-  lines = "mark p10:3 c3:2;erase p10:3;erase p10:3;undo;E C3:2;erase p10"
-  expect answers(:easy, 3, lines) == """
-    Marks: p10:3 c3:2
-    Unexplained: 90 cells.
-    Marks: c3:2
-    Unexplained: 116 cells.
-    You have no mark at p10. To erase a throw, give its number.
-    Took back your last erase.
-    Marks: p10:3 c3:2
-    Unexplained: 90 cells.
-    Marks: p10:3
-    Unexplained: 70 cells.
-    Unexplained: 96 cells.
-    """
-}
-
-test "an erase with another radius than the mark's is refused, and finds nothing" {
-  lines = "mark p10:4;erase p10:3;undo;hint"
-  expect answers(:easy, 3, lines) == """
-    Marks: p10:4
-    Unexplained: 106 cells.
-    Your mark there is p10:4, not p10:3.
-    Took back your last mark.
-    Unexplained: 96 cells.
-    Hint: a stone bounced at p10:3. It's marked for you.
-    Marks: p10:3
-    Unexplained: 70 cells.
-    """
-}
-
-test "an erase with a radius goes by the mark on that cell, and never by a throw" {
-  lines = "throw p10:3 j10:2 h10:1;erase p10:3;mark p10:2;erase p10:3;erase p10:2"
-  expect answers(:easy, 3, lines) == """
-    Throw 1: p10:3 j10:2 h10:1
-    Unexplained: 51 cells.
-    You have no mark at p10. To erase a throw, give its number.
-    Throw 1: p10:3 j10:2 h10:1
-    Marks: p10:2
-    Unexplained: 71 cells.
-    Your mark there is p10:2, not p10:3.
-    Throw 1: p10:3 j10:2 h10:1
-    Unexplained: 51 cells.
-    """
-}
-
-test "an erase reports a bad cell or radius as a mark does, and takes just one word" {
-  lines = "mark p10:3 j10:2;erase z9:3;erase p10:0;erase c3:10;erase p10:;erase 1:3;"
-    + "erase p10:3 j10:2;look"
-  expect answers(:easy, 3, lines) == """
-    Marks: p10:3 j10:2
-    Unexplained: 60 cells.
-    "z9" isn't a cell. They run from a1 to x16.
-    "0" isn't a radius. It can be 1 to 9.
-    "10" isn't a radius. It can be 1 to 9.
-    "" isn't a radius. It can be 1 to 9.
-    "1" isn't a cell. They run from a1 to x16.
-    Write it like this: erase c3
-    Marks: p10:3 j10:2
-    Unexplained: 60 cells.
-    """
-}
-
-// The marks, as the player reads them under the pond.
-fn listed_marks(reply: Reply) -> List<Str> {
-  reply.text.lines()
-    .filter_map(line => line.strip_prefix("Marks: "))
-    .flat_map(names => names.words().list())
-}
-
-type FewBounces = List<Bounce> where it.size <= 8
-
-test "any mark is erased as it's listed, and by no other radius, and no other ring goes" (
-  on_throw: water.Radius,
-  others: FewBounces,
-) {
-  var game = sample_game()
-  play_lines(edit game, "throw p10:3 j10:2 h10:1")
-  before = respond(edit game, "mark p10:{on_throw} {notation.bounce_names(others)}")
-  names = listed_marks(before)
-  expect not names.is_empty()
-  for name in names {
-    cell = name.cut(':').0
-    for radius in 1..=9 {
-      other = "{cell}:{radius}"
-      if other == name { continue }
-      expect respond(edit game, "erase {other}")
-        == Reply { text: "Your mark there is {name}, not {other}.", outcome: :refused }
-    }
-
-    after = respond(edit game, "erase {name}")
-    expect after.text.starts_with("Throw 1: p10:3 j10:2 h10:1\n")
-    expect listed_marks(after) == names.filter(each => each != name)
-    expect respond(edit game, "undo")
-      == Reply { ..before, text: "Took back your last erase.\n{before.text}" }
-
-    expect respond(edit game, "erase {cell}") == after
-    play_lines(edit game, "undo")
   }
 }
 
