@@ -328,6 +328,31 @@ test "with nothing left to reveal, a hint points at a ring that was placed twice
     == Reply { text: "Hint: your ring p10:3 is on the pond more than once." }
 }
 
+test "a stray ring and a second copy are pointed out until each is erased" {
+  lines = "mark p10:3 j10:2 h10:1 u7:3 u13:2 u16:1 a1:2;hint;erase a1:2;throw p10 j10 h10;"
+    + "mark j10:2;hint;erase j10;hint"
+  expect answers(:easy, 3, lines) == """
+    Marks: p10:3 u7:3 j10:2 u13:2 a1:2 h10:1 u16:1
+    Unexplained: 7 cells.
+    Hint: no stone bounced under your ring a1:2.
+    Marks: p10:3 u7:3 j10:2 u13:2 h10:1 u16:1
+    Every ripple is explained. To finish, join your marks into throws.
+    Throw 1: p10:3 j10:2 h10:1
+    Marks: u7:3 u13:2 u16:1
+    Every ripple is explained. To finish, join your marks into throws.
+    If a mark belongs in one of your throws, use add. To regroup a throw, use split.
+    Throw 1: p10:3 j10:2 h10:1
+    Marks: u7:3 u13:2 j10:2 u16:1
+    Unexplained: 20 cells.
+    Hint: your ring j10:2 is on the pond more than once.
+    Throw 1: p10:3 j10:2 h10:1
+    Marks: u7:3 u13:2 u16:1
+    Every ripple is explained. To finish, join your marks into throws.
+    If a mark belongs in one of your throws, use add. To regroup a throw, use split.
+    Hint: you've found every bounce. Each belongs in exactly one throw.
+    """
+}
+
 test "a wrong ring is called too wide, and its bounce is revealed once it's erased" {
   expect answers(:easy, 3, "mark p10:4 j10:2 h10:1 u7:3 u13:2 u16:1;hint;erase p10;hint;hint")
     == """

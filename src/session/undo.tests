@@ -182,3 +182,22 @@ test "a move that was undone isn't brought back by later undos" {
     There's nothing to undo.
     """
 }
+
+test "an undo passes over picture and ring" {
+  lines = "mark e11:5;picture;ring 1;r 9;ring 10;ring;undo;giveup"
+  expect answers(:medium, 42, lines) == """
+    Marks: e11:5
+    Unexplained: 137 cells.
+    The picture as it was at the start.
+    The ring l8:1 alone.
+    The ring l8:9 alone.
+    "10" isn't a radius. It can be 1 to 9.
+    Write it like this: ring 4
+    Took back your last mark.
+    Unexplained: 141 cells.
+    These throws made the picture.
+    Throw 1: e11:5 i7:4 l4:1
+    Throw 2: g13:5 c9:3 b8:1
+    Throw 3: n14:5 k11:4 i9:2
+    """
+}

@@ -1,7 +1,7 @@
 // Marking and throwing, up to the win.
 import ../drawing { Picture }
 import ../games { Game }
-import ../helpers { game_hiding, parse_bounces, play_lines, sample_game }
+import ../helpers { answers, game_hiding, parse_bounces, play_lines, sample_game }
 import ../notation
 import ../ponds { Level }
 import ../session { respond }
@@ -28,6 +28,32 @@ test "a wrong throw adds ripples, and erasing it can win" {
   expect respond(edit game, "throw p10:3 j10:2 h10:1").outcome == :continues
   expect respond(edit game, "picture").picture == Picture.heights(game.pond.picture)
   expect respond(edit game, "erase 1").outcome == :won
+}
+
+test "four throws win a pond that hides three" {
+  lines = "throw i7:5 n7:4 q7:2;throw t6:5 m13:2 k15:1;throw l14:4 q9:3 s7:1;mark p10:4 a1:2;"
+    + "throw p10 u5:2 v4:1"
+  expect answers(:medium, 265, lines) == """
+    Throw 1: i7:5 n7:4 q7:2
+    Unexplained: 144 cells.
+    Throw 1: i7:5 n7:4 q7:2
+    Throw 2: t6:5 m13:2 k15:1
+    Unexplained: 93 cells.
+    Throw 1: i7:5 n7:4 q7:2
+    Throw 2: t6:5 m13:2 k15:1
+    Throw 3: l14:4 q9:3 s7:1
+    Unexplained: 68 cells.
+    Throw 1: i7:5 n7:4 q7:2
+    Throw 2: t6:5 m13:2 k15:1
+    Throw 3: l14:4 q9:3 s7:1
+    Marks: p10:4 a1:2
+    Unexplained: 27 cells.
+    Throw 1: i7:5 n7:4 q7:2
+    Throw 2: t6:5 m13:2 k15:1
+    Throw 3: l14:4 q9:3 s7:1
+    Throw 4: p10:4 u5:2 v4:1
+    The pond is flat. You've read the ripples!
+    """
 }
 
 test "marks explain ripples, but only throws win" {
