@@ -77,19 +77,15 @@ fn cell_text(symbol: Symbol, width: Size, ink: Ink) -> Text {
 }
 
 // Every cell is as wide as the widest needs, so that the columns always line up.
-fn cell_width(picture: Picture) -> Size {
+fn cell_width(symbols: Grid<Symbol>) -> Size {
   var widest = 2
-  for row in 0..water.depth {
-    for column in 0..water.width {
-      widest = max(widest, symbol_at(picture, Cell { column, row }).text.size)
-    }
-  }
-
+  for symbol in symbols.values { widest = max(widest, symbol.text.size) }
   widest + 1
 }
 
 pub fn draw(picture: Picture, ink: Ink = :plain) -> Text {
-  width = cell_width(picture)
+  symbols = Grid.of(cell => symbol_at(picture, cell))
+  width = cell_width(symbols)
   var heading = "  "
   for column in 0..water.width { heading.add(column_name(column).pad_start(width)) }
 
@@ -97,7 +93,7 @@ pub fn draw(picture: Picture, ink: Ink = :plain) -> Text {
   for row in 0..water.depth {
     var line = "{row + 1}".pad_start(2)
     for column in 0..water.width {
-      line.add(cell_text(symbol_at(picture, Cell { column, row }), width, ink))
+      line.add(cell_text(symbols.at(Cell { column, row }), width, ink))
     }
 
     lines.push("{line}  {row + 1}")

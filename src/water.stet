@@ -1,6 +1,8 @@
 // The pond's cells, the ring that a bounce makes, and how rings add up.
 
-pub const width = 24  // With its labels, a picture this wide fits an 80-column terminal.
+// With its labels, a pond this wide is drawn within 80 columns. A height or a throw's number of two
+// digits widens every cell, and then it takes 102.
+pub const width = 24
 pub const depth = 16
 pub const max_radius = 9
 
@@ -47,22 +49,32 @@ pub fn Bounce.height_at(self, cell: Cell) -> Int {
   if @radius == 1 or squared > (@radius - 2) * (@radius - 1) { -1 } else { 0 }
 }
 
-// The height of the water in every cell.
-pub type Surface { heights: List<Int> } where heights.size == width * depth
-
+// Cells are kept row by row.
 fn cell_at(index: Int) -> Cell {
   require 0 <= index < width * depth
 
   Cell { column: index % width, row: index / width }
 }
 
-pub fn Surface.at(self, cell: Cell) -> Int { @heights[cell.row * width + cell.column] }
+fn Cell.index(self) -> Int { @row * width + @column }
 
-pub fn Surface.is_within(self, limit: Int) -> Bool {
-  require limit >= 0
+pub fn all_cells() -> List<Cell> {
+  claim every cell: Cell { result.has(cell) } by { prove result[cell.index()] == cell }
 
-  @heights.all(height => -limit <= height <= limit)
+  List.filled_by(width * depth, i => cell_at(i))
 }
+
+// A value for every cell.
+pub type Grid<T> { pub readonly values: List<T> } where values.size == width * depth
+
+pub fn Grid.of(value_at: fn(Cell) -> T) -> Grid<T> {
+  Grid { values: List.filled_by(width * depth, i => value_at(cell_at(i))) }
+}
+
+pub fn Grid.at(self, cell: Cell) -> read T { @values[cell.index()] }
+
+// The height of the water in every cell.
+pub type Surface { heights: Grid<Int> }
 
 pub fn Surface.of(bounces: [Bounce]) -> Surface {
   claim result.is_within(bounces.size)
@@ -70,33 +82,25 @@ pub fn Surface.of(bounces: [Bounce]) -> Surface {
     result.at(cell) == bounces.sum(bounce => bounce.height_at(cell))
   }
 
-  Surface {
-    heights: List.filled_by(
-      width * depth,
-      i => bounces.sum(bounce => bounce.height_at(cell_at(i))),
-    ),
-  }
+  Surface { heights: Grid.of(cell => bounces.sum(bounce => bounce.height_at(cell))) }
+}
+
+pub fn Surface.at(self, cell: Cell) -> Int { @heights.at(cell) }
+
+pub fn Surface.is_within(self, limit: Int) -> Bool {
+  require limit >= 0
+
+  @heights.values.all(height => -limit <= height <= limit)
 }
 
 pub fn Surface.is_flat(self) -> Bool {
   claim result == every cell: Cell { @at(cell) == 0 }
 
-  for row in 0..depth {
-    for column in 0..width {
-      if @at(Cell { column, row }) != 0 { return false }
-    }
-  }
-
-  true
+  all_cells().all(cell => @at(cell) == 0)
 }
 
-pub fn all_cells() -> List<Cell> {
-  claim every cell: Cell { result.has(cell) } by {
-    prove result[cell.row * width + cell.column] == cell
-  }
-
-  List.filled_by(width * depth, i => cell_at(i))
-}
+// How many cells aren't flat.
+pub fn Surface.rippled_cells(self) -> Size { @heights.values.count(height => height != 0) }
 
 pub fn Surface.minus(self, other: Surface) -> Surface {
   // This rules out overflow. A ring adds at most 1 to a height, and no list holds this many rings.
@@ -105,17 +109,5 @@ pub fn Surface.minus(self, other: Surface) -> Surface {
   claim every cell: Cell { result.at(cell) == @at(cell) - other.at(cell) }
   claim if @is_within(1 << 60) and other.is_within(1 << 60) { result.is_within(1 << 61) }
 
-  Surface { heights: List.filled_by(width * depth, i => @heights[i] - other.heights[i]) }
+  Surface { heights: Grid.of(cell => @at(cell) - other.at(cell)) }
 }
-
-// How many cells aren't flat.
-pub fn Surface.rippled_cells(self) -> Size { @heights.count(height => height != 0) }
-
-// A value for every cell.
-pub type Grid<T> { values: List<T> } where values.size == width * depth
-
-pub fn Grid.of(value_at: fn(Cell) -> T) -> Grid<T> {
-  Grid { values: List.filled_by(width * depth, i => value_at(cell_at(i))) }
-}
-
-pub fn Grid.at(self, cell: Cell) -> read T { @values[cell.row * width + cell.column] }
