@@ -4,7 +4,8 @@ import ./notation { column_name }
 import ./trails { Trail }
 import ./water { Cell, Grid, Surface }
 
-pub type Picture = heights(Surface) | trail(Surface, Trail) | centers(Grid<Center>)
+// Anything that's drawn. "The picture" means just one of these, the heights that a pond opens with.
+pub type Figure = heights(Surface) | trail(Surface, Trail) | centers(Grid<Center>)
 
 // A lone sign stands for 1 or -1, which keeps the rings easy to see.
 fn height_text(height: Int) -> Text {
@@ -47,8 +48,8 @@ fn height_symbol(height: Int) -> Symbol {
 
 const bold = "1"
 
-fn symbol_at(picture: Picture, cell: Cell) -> Symbol {
-  match picture {
+fn symbol_at(figure: Figure, cell: Cell) -> Symbol {
+  match figure {
     :heights(surface) => height_symbol(surface.at(cell))
     :trail(surface, trail) => Symbol {
       ..height_symbol(surface.at(cell)),
@@ -83,8 +84,8 @@ fn cell_width(symbols: Grid<Symbol>) -> Size {
   widest + 1
 }
 
-pub fn draw(picture: Picture, ink: Ink = :plain) -> Text {
-  symbols = Grid.of(cell => symbol_at(picture, cell))
+pub fn draw(figure: Figure, ink: Ink = :plain) -> Text {
+  symbols = Grid.of(cell => symbol_at(figure, cell))
   width = cell_width(symbols)
   var heading = "  "
   for column in 0..water.width { heading.add(column_name(column).pad_start(width)) }

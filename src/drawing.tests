@@ -2,7 +2,7 @@ import ./water { Bounce }
 
 const corner = Bounce { cell: Cell { column: 1, row: 0 }, radius: 1 }
 
-test "a picture has its labels on all four sides" {
+test "a figure has its labels on all four sides" {
   lines = draw(:heights(Surface.of([corner]))).lines().map(line => copy line)
   expect lines.size == 18
   expect lines[0] == "    a  b  c  d  e  f  g  h  i  j  k  l  m  n  o  p  q  r  s  t  u  v  w  x"
@@ -20,18 +20,18 @@ test "the columns line up wherever the one widest height is" {
 
   // The wider rings' troughs cancel half of the crest, which leaves two digits only in the middle.
   rings = List.filled(10, Bounce { cell, radius: 1 }) + List.filled(5, Bounce { cell, radius: 2 })
-  picture = draw(:heights(Surface.of(rings)))
-  expect picture.starts_with("     a   b   c")
+  drawn = draw(:heights(Surface.of(rings)))
+  expect drawn.starts_with("     a   b   c")
   for row in 1..=water.depth {
-    expect picture.lines()[row][2 + 4 * water.width..] == "  {row}"
+    expect drawn.lines()[row][2 + 4 * water.width..] == "  {row}"
   }
 }
 
 test "every height reads back from the drawing" (bounces: List<Bounce>) {
   surface = Surface.of(bounces)
-  picture = draw(:heights(surface))
+  drawn = draw(:heights(surface))
   for row in 0..water.depth {
-    words = picture.lines()[row + 1].words().list()
+    words = drawn.lines()[row + 1].words().list()
     for column in 0..water.width {
       word = words[column + 1]
       height = match word {
@@ -73,7 +73,7 @@ test "centers are bold, among dim dots" {
     .contains("\n 1\u{1b}[1m  3\u{1b}[0m\u{1b}[1m #1\u{1b}[0m\u{1b}[2m  .\u{1b}[0m")
 }
 
-fn flagged(rings: Size) -> Picture {
+fn flagged(rings: Size) -> Figure {
   fitting = Bounce { cell: Cell { column: 3, row: 0 }, radius: 1 }
   :trail(Surface.of(List.filled(rings, corner)), Trail { given: [corner], fitting: [fitting] })
 }

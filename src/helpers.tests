@@ -45,7 +45,7 @@ pub fn answers(level: Level, number: u32, lines: Str) -> Text {
   lines.split(';').map(line => respond(edit game, line).text).join("\n")
 }
 
-pub fn drawn(reply: Reply) -> Text { drawing.draw(reply.picture else panic("nothing is drawn")) }
+pub fn drawn(reply: Reply) -> Text { drawing.draw(reply.figure else panic("nothing is drawn")) }
 
 // Chooses one of a pond's hidden stones or bounces, modulo their number. No pond has more than 16.
 pub type Pick = Int where 0 <= it < 16

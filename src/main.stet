@@ -4,7 +4,7 @@ must not panic
 import cli
 import io
 import unix { Terminal }
-import ./drawing { Ink, Picture }
+import ./drawing { Ink, Figure }
 import ./games { Game }
 import ./messages
 import ./ponds { Level }
@@ -31,7 +31,7 @@ fn ink() -> Ink {
 }
 
 fn show(reply: Reply) {
-  if reply.picture is some(picture) { Console.print("\n{drawing.draw(picture, ink())}\n") }
+  if reply.figure is some(figure) { Console.print("\n{drawing.draw(figure, ink())}\n") }
   if not reply.text.is_empty() { Console.print(reply.text) }
 }
 
@@ -42,7 +42,7 @@ fn play(level: Level, number: u32) {
     if session.respond never called {
       any ponds.generate(chosen_level, chosen_number) returned pond {
         (chosen_level, chosen_number) == (level, number)
-          and reply.picture == Picture.heights(pond.picture)
+          and reply.figure == Figure.heights(pond.picture)
       }
     } else {
       last session.respond returned reply
@@ -58,7 +58,7 @@ fn play(level: Level, number: u32) {
 
   var game = Game.new(ponds.generate(level, number)), input = io.stdin()
   Console.print(messages.opening(number, game.pond))
-  show(Reply { picture: :heights(game.pond.picture), text: messages.first_advice })
+  show(Reply { figure: :heights(game.pond.picture), text: messages.first_advice })
   while input.read_line() is some(line) {
     reply = session.respond(edit game, line.utf8_lossy())
     show(reply)

@@ -1,6 +1,6 @@
 // Answers one line from the player. Nothing here reads or prints.
 import ./commands { Command }
-import ./drawing { Picture }
+import ./drawing { Figure }
 import ./games { Game, Move, leads_to }
 import ./hints
 import ./messages
@@ -11,14 +11,14 @@ import ./water { Bounce, Cell, Surface }
 
 pub type Outcome = continues | refused | won | left
 
-// The picture, if there is one, goes above the text.
-pub data Reply { picture: Picture? = none, text: Text = "", outcome: Outcome = :continues }
+// The figure, if there is one, goes above the text.
+pub data Reply { figure: Figure? = none, text: Text = "", outcome: Outcome = :continues }
 
 const middle = Cell { column: water.width / 2 - 1, row: water.depth / 2 - 1 }
 
 fn look(game: Game) -> Reply {
   Reply {
-    picture: :heights(game.leftover()),
+    figure: :heights(game.leftover()),
     text: messages.status(game),
     outcome: if game.is_won() { :won } else { :continues },
   }
@@ -71,7 +71,7 @@ fn follow(game: Game, bounces: [Bounce]) -> Reply {
   trail = trails.follow(bounces, game.pond.level.max_radius)
   text = messages.trail(trail)
   if trail.fitting.is_empty() { return Reply { text } }
-  Reply { picture: :trail(game.leftover(), trail), text }
+  Reply { figure: :trail(game.leftover(), trail), text }
 }
 
 // A radius that's left out comes from the mark on that cell.
@@ -163,9 +163,9 @@ spec fn obeys(before: Game, command: Command, after: Game) -> Bool {
   }
 }
 
-spec fn is_right_picture(picture: Picture?, before: Game, command: Command, after: Game) -> Bool {
+spec fn is_right_figure(figure: Figure?, before: Game, command: Command, after: Game) -> Bool {
   match command {
-    :hint if hints.choose(before) is not :bounce(_) => picture is none
+    :hint if hints.choose(before) is not :bounce(_) => figure is none
     :mark(_)
       | :throw(_)
       | :add(_, _)
@@ -174,8 +174,8 @@ spec fn is_right_picture(picture: Picture?, before: Game, command: Command, afte
       | :erase_throw(_)
       | :undo
       | :hint
-      | :look => picture is some(:heights(shown)) and games.is_leftover(shown, after)
-    :follow(_) | :follow_throw(_) => match picture {
+      | :look => figure is some(:heights(shown)) and games.is_leftover(shown, after)
+    :follow(_) | :follow_throw(_) => match figure {
       some(:trail(shown, trail)) => games.is_leftover(shown, after)
         and asks_for(before, command, trail)
         and not trail.fitting.is_empty()
@@ -184,20 +184,20 @@ spec fn is_right_picture(picture: Picture?, before: Game, command: Command, afte
       }
       else => false
     }
-    :centers => picture is some(:centers(shown))
+    :centers => figure is some(:centers(shown))
       and every cell: Cell { games.is_center(shown.at(cell), after, cell) }
-    :picture => picture == Picture.heights(after.pond.picture)
-    :ring(radius) => picture is some(:heights(shown)) and every cell: Cell {
+    :picture => figure == Figure.heights(after.pond.picture)
+    :ring(radius) => figure is some(:heights(shown)) and every cell: Cell {
       shown.at(cell) == Bounce { cell: middle, radius }.height_at(cell)
     }
-    :help | :give_up | :quit => picture is none
+    :help | :give_up | :quit => figure is none
   }
 }
 
 fn carry_out(edit game: Game, command: Command) -> Reply {
   claim succeeds == can_obey(old game, command)
   claim if succeeds { obeys(old game, command, game) }
-  claim if succeeds { is_right_picture(result.picture, old game, command, game) }
+  claim if succeeds { is_right_figure(result.figure, old game, command, game) }
 
   match command {
     :mark(bounces) => play(edit game, :mark(bounces))
@@ -214,15 +214,15 @@ fn carry_out(edit game: Game, command: Command) -> Reply {
     :undo => undo(edit game)
     :hint => give_hint(edit game)
     :look => look(game)
-    :centers => Reply { picture: :centers(game.centers()), text: messages.status(game) }
+    :centers => Reply { figure: :centers(game.centers()), text: messages.status(game) }
     :picture => Reply {
-      picture: :heights(game.pond.picture),
+      figure: :heights(game.pond.picture),
       text: "The picture as it was at the start.",
     }
     :ring(radius) => {
       bounce = Bounce { cell: middle, radius }
       Reply {
-        picture: :heights(Surface.of([bounce])),
+        figure: :heights(Surface.of([bounce])),
         text: "The ring {notation.bounce_name(bounce)} alone.",
       }
     }
@@ -254,18 +254,18 @@ pub fn respond(edit game: Game, line: Str) -> Reply {
     if can_obey(old game, command) {
       result.outcome != :refused
         and obeys(old game, command, game)
-        and is_right_picture(result.picture, old game, command, game)
+        and is_right_figure(result.figure, old game, command, game)
         and (result.outcome is :left) == (command is :give_up | :quit)
     } else {
       result.outcome == :refused
     }
   } else {
-    game == old game and result.picture is none and result.outcome is :continues | :refused
+    game == old game and result.figure is none and result.outcome is :continues | :refused
   }
 
   claim game.pond == (old game).pond
   claim every ring in (old game).named { game.named.has(ring) }
-  claim if result.outcome is :refused { game == old game and result.picture is none }
+  claim if result.outcome is :refused { game == old game and result.figure is none }
   claim if not (old game).is_won() { (result.outcome is :won) == game.is_won() }
 
   {

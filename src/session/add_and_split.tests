@@ -1,5 +1,5 @@
 // Changing a throw that has been made.
-import ../drawing { Picture }
+import ../drawing { Figure }
 import ../games { Game }
 import ../helpers { answers, play_lines, sample_game }
 import ../ponds
@@ -83,7 +83,7 @@ test "splitting a surplus throw wins, and leaves no marks" {
   }
 
   last = respond(edit game, "s 2")
-  expect last.outcome == :won and last.picture == Picture.heights(Surface.of([]))
+  expect last.outcome == :won and last.figure == Figure.heights(Surface.of([]))
   expect last.text == """
     Throw 1: p10:3 j10:2 h10:1
     Throw 2: u7:3 u13:2 u16:1

@@ -86,7 +86,7 @@ test "follow lists a stone's missing bounce, and says the same on any pond of th
   for missing in pond.hidden[0].bounces {
     line = "follow {notation.bounce_names(pond.hidden[0].bounces.filter(each => each != missing))}"
     reply = respond(edit game, line)
-    expect reply.picture is some(:trail(_, trail)) and trail.fitting.has(missing)
+    expect reply.figure is some(:trail(_, trail)) and trail.fitting.has(missing)
     expect respond(edit other, line).text == reply.text
   }
 }

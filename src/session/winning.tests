@@ -1,5 +1,5 @@
 // Marking and throwing, up to the win.
-import ../drawing { Picture }
+import ../drawing { Figure }
 import ../games { Game }
 import ../helpers { answers, game_hiding, parse_bounces, play_lines, sample_game }
 import ../notation
@@ -14,8 +14,8 @@ type Portion = nothing | all_but_first | all_but_last | whole
 test "each throw leaves less to explain, and the last one wins" {
   var game = sample_game()
   first = respond(edit game, "throw u7:3 u13:2 u16:1")
-  expect first.picture
-    == Picture.heights(game_hiding([parse_bounces("p10:3 j10:2 h10:1")]).pond.picture)
+  expect first.figure
+    == Figure.heights(game_hiding([parse_bounces("p10:3 j10:2 h10:1")]).pond.picture)
   expect first.text == "Throw 1: u7:3 u13:2 u16:1\nUnexplained: 47 cells."
   expect first.outcome == :continues
   expect respond(edit game, "throw p10:3 j10:2 h10:1").outcome == :won
@@ -26,7 +26,7 @@ test "a wrong throw adds ripples, and erasing it can win" {
   play_lines(edit game, "throw a1:3 d1:2 e1:1")
   play_lines(edit game, "throw u7:3 u13:2 u16:1")
   expect respond(edit game, "throw p10:3 j10:2 h10:1").outcome == :continues
-  expect respond(edit game, "picture").picture == Picture.heights(game.pond.picture)
+  expect respond(edit game, "picture").figure == Figure.heights(game.pond.picture)
   expect respond(edit game, "erase 1").outcome == :won
 }
 
@@ -59,13 +59,13 @@ test "four throws win a pond that hides three" {
 test "marks explain ripples, but only throws win" {
   var game = sample_game()
   marked = respond(edit game, "mark h10:1 j10:2 p10:3 u7:3 u13:2 u16:1")
-  expect marked.picture == Picture.heights(Surface.of([])) and marked.outcome == :continues
+  expect marked.figure == Figure.heights(Surface.of([])) and marked.outcome == :continues
   expect marked.text
     == "Marks: p10:3 u7:3 j10:2 u13:2 h10:1 u16:1\n"
       + "Every ripple is explained. To finish, join your marks into throws."
 
   joined = respond(edit game, "throw p10 j10 h10")
-  expect joined.picture == Picture.heights(Surface.of([])) and joined.outcome == :continues
+  expect joined.figure == Figure.heights(Surface.of([])) and joined.outcome == :continues
   expect joined.text.starts_with("Throw 1: p10:3 j10:2 h10:1\nMarks: u7:3 u13:2 u16:1\n")
   expect respond(edit game, "throw u7 u13 u16").outcome == :won
 }
@@ -83,7 +83,7 @@ test "a forgotten mark doesn't spoil the win" {
   play_lines(edit game, "mark a1:4")
   play_lines(edit game, "throw u7:3 u13:2 u16:1")
   last = respond(edit game, "throw p10:3 j10:2 h10:1")
-  expect last.outcome == :won and last.picture == Picture.heights(Surface.of([]))
+  expect last.outcome == :won and last.figure == Figure.heights(Surface.of([]))
 }
 
 test "a player whose last mark belongs on a throw is told to add it" {
