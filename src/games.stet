@@ -40,19 +40,19 @@ pub type Move =
   | add(number: Int, List<Bounce>)  // Throws are numbered from 1.
   | split(number: Int)
   | erase_throw(number: Int)
-  | erase_mark(Cell)
+  | erase_mark(Cell, Radius?)  // A radius, if one is given, only has to match.
   | hint(Bounce)
 
 // The command that makes a move.
 pub type Kind = throw | mark | add | split | erase | hint
 
 pub table kind_of(move: Move) -> Kind {
-  :throw(_)                         => :throw
-  :mark(_)                          => :mark
-  :add(_, _)                        => :add
-  :split(_)                         => :split
-  :erase_throw(_) or :erase_mark(_) => :erase
-  :hint(_)                          => :hint
+  :throw(_)                            => :throw
+  :mark(_)                             => :mark
+  :add(_, _)                           => :add
+  :split(_)                            => :split
+  :erase_throw(_) or :erase_mark(_, _) => :erase
+  :hint(_)                             => :hint
 }
 
 // How to put the throws back as they were. There may be any number, so a move doesn't copy them
@@ -131,7 +131,8 @@ pub spec fn allows(game: Game, move: Move) -> Bool {
     :add(number, bounces) =>
       1 <= number <= game.thrown.size and throws.make_a_throw(bounces_of(game, number) + bounces)
     :split(number) | :erase_throw(number) => 1 <= number <= game.thrown.size
-    :erase_mark(cell) => is_on(game.marks, cell)
+    :erase_mark(cell, none) => is_on(game.marks, cell)
+    :erase_mark(cell, some(radius)) => game.marks.has(Bounce { cell, radius })
   }
 }
 
@@ -158,7 +159,7 @@ pub spec fn names(move: Move, ring: Bounce) -> Bool {
     :throw(throw) => throw.bounces.has(ring)
     :mark(bounces) | :add(_, bounces) => bounces.has(ring)
     :hint(bounce) => bounce == ring
-    :split(_) | :erase_throw(_) | :erase_mark(_) => false
+    :split(_) | :erase_throw(_) | :erase_mark(_, _) => false
   }
 }
 
@@ -168,7 +169,7 @@ spec fn puts_ring_on(game: Game, move: Move, cell: Cell) -> Bool {
     :mark(bounces) | :add(_, bounces) => is_on(bounces, cell)
     :hint(bounce) => bounce.cell == cell
     :split(number) => is_on(bounces_of(game, number), cell)
-    :erase_throw(_) | :erase_mark(_) => false
+    :erase_throw(_) | :erase_mark(_, _) => false
   }
 }
 
@@ -192,7 +193,7 @@ spec fn adds_mark(game: Game, move: Move, ring: Bounce) -> Bool {
 }
 
 spec fn clears_mark(game: Game, move: Move, cell: Cell) -> Bool {
-  puts_ring_on(game, move, cell) or move == :erase_mark(cell)
+  puts_ring_on(game, move, cell) or move is :erase_mark(erased, _) and erased == cell
 }
 
 // Whether the turn is for this move, made in this game.
@@ -229,7 +230,7 @@ pub fn Game.play(edit self, move: Move) {
   // What a player relies on most is also said without `leads_to`, in case of a slip there.
   claim @pond == old @pond
   claim if move is :throw(throw) { succeeds and @thrown == old @thrown + [throw] }
-  claim if move is :mark(_) | :hint(_) | :erase_mark(_) { @thrown == old @thrown }
+  claim if move is :mark(_) | :hint(_) | :erase_mark(_, _) { @thrown == old @thrown }
   claim every ring in old @named { @named.has(ring) }
   claim if move is :hint(bounce) { @named.has(bounce) }
   claim if move is :mark(bounces) {
@@ -242,7 +243,18 @@ pub fn Game.play(edit self, move: Move) {
     }
   }
 
+  // A mark that's given in full is erased, and no other. No move is played after a win.
+  claim if move is :erase_mark(cell, some(radius)) and not (old self).is_won() {
+    every ring: Bounce {
+      @marks.has(ring) == ((old @marks).has(ring) and ring != Bounce { cell, radius })
+    }
+  }
+
+  claim if move is :erase_mark(_, _) { @named == old @named }
   claim if succeeds and @is_won() { @marks.is_empty() }
+
+  // This comes first, so that a refused erasure doesn't pay for a copy of the marks.
+  if move is :erase_mark(cell, radius) { @check_erasure(cell, radius) }
 
   marks = copy @marks
   repair: Repair = match move {
@@ -274,8 +286,7 @@ pub fn Game.play(edit self, move: Move) {
       at = @throw_index(number)
       :insert(at, @thrown.remove(at))
     }
-    :erase_mark(cell) => {
-      if @mark_at(cell) is none { fail Refusal.no_such_mark(cell) }
+    :erase_mark(cell, _) => {
       @marks.retain(mark => mark.cell != cell)
       :nothing
     }
@@ -340,6 +351,12 @@ fn Game.mark(edit self, bounces: [Bounce]) {
     _ = @named.add(bounce)
     @marks.push(bounce)
   }
+}
+
+// Refuses to erase a mark that isn't there, or that has another radius than the one that's given.
+fn Game.check_erasure(self, cell: Cell, radius: Radius?) {
+  mark = @mark_at(cell) else fail Refusal.no_such_mark(cell)
+  if radius is some(typed) and typed != mark.radius { fail Refusal.other_radius(mark, typed) }
 }
 
 fn Game.left_by_throws(self) -> Surface {

@@ -55,6 +55,17 @@ test "erasing a throw takes back that one, and keeps the others in order" {
   expect game.thrown.map(throw => throw.bounces[0].cell.row) == rows_left
 }
 
+test "a mark is erased by its cell, or by its cell and its own radius" {
+  mark = ring(2, 7, 4)
+  var game = game_hiding([[ring(2, 7, 3), ring(6, 7, 2), ring(8, 7, 1)]])
+  expect game.play(:erase_mark(mark.cell, 4)) fails Refusal.no_such_mark(mark.cell)
+  game.play(:mark([mark]))
+  expect game.play(:erase_mark(mark.cell, 3)) fails Refusal.other_radius(mark, 3)
+
+  game.play(each(Move.erase_mark(mark.cell, none), Move.erase_mark(mark.cell, 4)))
+  expect game.marks.is_empty()
+}
+
 test "undoing each kind of move brings back the throws and marks from before it" {
   path: List<Bounce> = [ring(2, 7, 4), ring(6, 7, 3), ring(8, 7, 2)]
   moves: List<(Move, Kind)> = [
@@ -65,7 +76,7 @@ test "undoing each kind of move brings back the throws and marks from before it"
     (:hint(ring(6, 7, 2)), :hint),
     (:mark([ring(0, 0, 5)]), :mark),
     (:split(1), :split),
-    (:erase_mark(path[0].cell), :erase),
+    (:erase_mark(path[0].cell, none), :erase),
     (:throw(Throw.of(path)), :throw),
     (:erase_throw(1), :erase),
   ]
@@ -87,7 +98,7 @@ test "undoing each kind of move brings back the throws and marks from before it"
 
 test "a move that's refused leaves nothing to undo" {
   var game = game_hiding([[ring(2, 7, 3), ring(6, 7, 2), ring(8, 7, 1)]])
-  expect game.play(each(Move.split(1), Move.erase_mark(ring(2, 7, 3).cell))) fails _
+  expect game.play(each(Move.split(1), Move.erase_mark(ring(2, 7, 3).cell, none))) fails _
   expect game.undo() fails :nothing_to_undo
 }
 

@@ -39,28 +39,6 @@ fn give_hint(edit game: Game) -> Reply {
   Reply { ..reply, text: "{messages.hint(hint)}\n{reply.text}" }
 }
 
-// A radius, if one is given, only has to match. The move is the same without it.
-fn erase_mark(edit game: Game, landing: Landing) -> Reply {
-  // The mark that's typed in full is erased, and no other. No line is played after a win.
-  claim if landing.radius is some(radius) and not (old game).is_won() {
-    every ring: Bounce {
-      game.marks.has(ring)
-        == ((old game).marks.has(ring) and ring != Bounce { cell: landing.cell, radius })
-    }
-  }
-
-  // No throw changes, and no bounce is found.
-  claim game.thrown == (old game).thrown and game.named == (old game).named
-
-  if landing.radius is some(radius)
-      and game.mark_at(landing.cell) is some(mark)
-      and mark.radius != radius {
-    fail games.Refusal.other_radius(mark, radius)
-  }
-
-  play(edit game, :erase_mark(landing.cell))
-}
-
 fn undo(edit game: Game) -> Reply {
   kind = game.undo()
   reply = look(game)
@@ -135,8 +113,7 @@ spec fn can_obey(game: Game, command: Command) -> Bool {
       are_as_typed(bounces, landings, game.marks) and games.allows(game, :add(number, bounces))
     }
     :split(number) => games.allows(game, :split(number))
-    :erase_mark(Landing { cell, radius: some(radius) }) => game.marks.has(Bounce { cell, radius })
-    :erase_mark(landing) => games.allows(game, :erase_mark(landing.cell))
+    :erase_mark(landing) => games.allows(game, :erase_mark(landing.cell, landing.radius))
     :erase_throw(number) => games.allows(game, :erase_throw(number))
     :undo => not game.past.is_empty()
     else => true
@@ -155,7 +132,7 @@ spec fn obeys(before: Game, command: Command, after: Game) -> Bool {
         and leads_to(before, :add(number, bounces), after)
     }
     :split(number) => leads_to(before, :split(number), after)
-    :erase_mark(landing) => leads_to(before, :erase_mark(landing.cell), after)
+    :erase_mark(landing) => leads_to(before, :erase_mark(landing.cell, landing.radius), after)
     :erase_throw(number) => leads_to(before, :erase_throw(number), after)
     :undo => games.steps_back(before, after)
     :hint if hints.choose(before) is :bounce(bounce) => leads_to(before, :hint(bounce), after)
@@ -209,7 +186,7 @@ fn carry_out(edit game: Game, command: Command) -> Reply {
       play(edit game, :add(number, with_radii(game, landings)))
     }
     :split(number) => play(edit game, :split(number))
-    :erase_mark(landing) => erase_mark(edit game, landing)
+    :erase_mark(landing) => play(edit game, :erase_mark(landing.cell, landing.radius))
     :erase_throw(number) => play(edit game, :erase_throw(number))
     :undo => undo(edit game)
     :hint => give_hint(edit game)
