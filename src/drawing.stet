@@ -1,5 +1,5 @@
 // Draws the water as lines of text.
-import ./games { Center }
+import ./centers { Center }
 import ./notation { column_name }
 import ./trails { Trail }
 import ./water { Cell, Grid, Surface }
@@ -55,7 +55,7 @@ fn symbol_at(figure: Figure, cell: Cell) -> Symbol {
       ..height_symbol(surface.at(cell)),
       flag: flag_at(trail, cell),
     }
-    :centers(centers) => match centers.at(cell) {
+    :centers(grid) => match grid.at(cell) {
       :mark(radius) => Symbol { text: "{radius}", color: bold }
       :throw(number) => Symbol { text: "#{number}", color: bold }
       :nothing => height_symbol(0)

@@ -63,13 +63,13 @@ test "crests are warm, troughs are cool and flat water is dim" {
 }
 
 test "centers are bold, among dim dots" {
-  centers = Grid<Center>.of(cell => match cell.column {
+  grid = Grid<Center>.of(cell => match cell.column {
     0 => :mark(3)
     1 => :throw(1)
     else => :nothing
   })
 
-  expect draw(:centers(centers), :colored)
+  expect draw(:centers(grid), :colored)
     .contains("\n 1\u{1b}[1m  3\u{1b}[0m\u{1b}[1m #1\u{1b}[0m\u{1b}[2m  .\u{1b}[0m")
 }
 

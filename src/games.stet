@@ -1,7 +1,7 @@
 // A game in progress: what the player has put on the pond, and what that leaves unexplained.
 import ./ponds { Pond }
 import ./throws { Throw }
-import ./water { Bounce, Cell, Grid, Radius, Surface }
+import ./water { Bounce, Cell, Radius, Surface }
 
 pub type Game {
   pub readonly pond: Pond,
@@ -377,35 +377,6 @@ pub fn Game.leftover(self) -> Surface {
   claim is_leftover(result, self)
 
   @left_by_throws().minus(Surface.of(@marks))
-}
-
-// What the player has centered on a cell.
-pub type Center = mark(Radius) | throw(number: Int) | nothing
-
-pub spec fn is_center(center: Center, game: Game, cell: Cell) -> Bool {
-  match center {
-    :mark(radius) => game.marks.has(Bounce { cell, radius })
-    :throw(number) => not is_on(game.marks, cell)
-      and is_on(bounces_of(game, number), cell)
-      and every lower in 1..number { not is_on(bounces_of(game, lower), cell) }
-    :nothing => not is_on(game.marks, cell)
-      and every throw in game.thrown { not is_on(throw.bounces, cell) }
-  }
-}
-
-fn Game.center_at(self, cell: Cell) -> Center {
-  claim is_center(result, self, cell)
-
-  if @mark_at(cell) is some(mark) { return :mark(mark.radius) }
-  at = @thrown.find_where(throw => throw.bounces.any(bounce => bounce.cell == cell))
-    else return :nothing
-  :throw(at + 1)
-}
-
-pub fn Game.centers(self) -> Grid<Center> {
-  claim every cell: Cell { is_center(result.at(cell), self, cell) }
-
-  Grid.of(cell => @center_at(cell))
 }
 
 pub fn Game.is_won(self) -> Bool {

@@ -1,4 +1,5 @@
 // Answers one line from the player. Nothing here reads or prints.
+import ./centers
 import ./commands { Command }
 import ./drawing { Figure }
 import ./games { Game, Move, leads_to }
@@ -162,7 +163,7 @@ spec fn is_right_figure(figure: Figure?, before: Game, command: Command, after: 
       else => false
     }
     :centers => figure is some(:centers(shown))
-      and every cell: Cell { games.is_center(shown.at(cell), after, cell) }
+      and every cell: Cell { centers.is_center(shown.at(cell), after, cell) }
     :picture => figure == Figure.heights(after.pond.picture)
     :ring(radius) => figure is some(:heights(shown)) and every cell: Cell {
       shown.at(cell) == Bounce { cell: middle, radius }.height_at(cell)
@@ -191,7 +192,7 @@ fn carry_out(edit game: Game, command: Command) -> Reply {
     :undo => undo(edit game)
     :hint => give_hint(edit game)
     :look => look(game)
-    :centers => Reply { figure: :centers(game.centers()), text: messages.status(game) }
+    :centers => Reply { figure: :centers(centers.of(game)), text: messages.status(game) }
     :picture => Reply {
       figure: :heights(game.pond.picture),
       text: "The picture as it was at the start.",
