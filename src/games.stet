@@ -1,4 +1,6 @@
-// A game in progress: what the player has put on the pond, and what that leaves unexplained.
+// A game in progress, and the moves that change it.
+part games/leftover, games/undo
+
 import ./ponds { Pond }
 import ./throws { Throw }
 import ./water { Bounce, Cell, Radius, Surface }
@@ -43,56 +45,11 @@ pub type Move =
   | erase_mark(Cell, Radius?)  // A radius, if one is given, only has to match.
   | hint(Bounce)
 
-// The command that makes a move.
-pub type Kind = throw | mark | add | split | erase | hint
-
-pub table kind_of(move: Move) -> Kind {
-  :throw(_)                            => :throw
-  :mark(_)                             => :mark
-  :add(_, _)                           => :add
-  :split(_)                            => :split
-  :erase_throw(_) or :erase_mark(_, _) => :erase
-  :hint(_)                             => :hint
-}
-
-// How to put the throws back as they were. There may be any number, so a move doesn't copy them
-// all.
-type Repair = nothing | remove_last | replace(at: Size, Throw) | insert(at: Size, Throw)
-
-// A move that can be undone, with the player's rings as they were before it.
-pub type Turn {
-  pub readonly kind: Kind,
-  pub readonly marks: List<Bounce>,
-  pub readonly thrown: ProofOnly<List<Throw>>,
-  repair: Repair,
-}
-  claim every cell: Cell { @marks.count(mark => mark.cell == cell) <= 1 }
-
-spec fn repairs(turn: Turn, thrown: [Throw]) -> Bool {
-  match turn.repair {
-    :nothing => turn.thrown == thrown
-    :remove_last => thrown.size > 0 and turn.thrown == thrown[..thrown.size - 1]
-    :replace(at, throw) =>
-      at < thrown.size and turn.thrown == thrown[..at] + [throw] + thrown[at + 1..]
-    :insert(at, throw) => at <= thrown.size and turn.thrown == thrown[..at] + [throw] + thrown[at..]
-  }
-}
-
 pub type Refusal =
   | no_such_throw(Int)
   | no_such_mark(Cell)
   | other_radius(mark: Bounce, typed: Radius)
   | nothing_to_undo
-
-spec fn height(bounces: [Bounce], cell: Cell) -> Int {
-  bounces.sum(bounce => bounce.height_at(cell))
-}
-
-spec fn reproduces_picture(game: Game) -> Bool {
-  every cell: Cell {
-    height(throws.all_bounces(game.thrown), cell) == game.pond.picture.at(cell)
-  }
-}
 
 // Whether one of the rings is centered on the cell.
 pub spec fn is_on(rings: [Bounce], cell: Cell) -> Bool {
@@ -196,11 +153,6 @@ spec fn clears_mark(game: Game, move: Move, cell: Cell) -> Bool {
   puts_ring_on(game, move, cell) or move is :erase_mark(erased, _) and erased == cell
 }
 
-// Whether the turn is for this move, made in this game.
-pub spec fn records(turn: Turn, game: Game, move: Move) -> Bool {
-  turn.kind == kind_of(move) and turn.thrown == game.thrown and turn.marks == game.marks
-}
-
 // All that a move does to a game.
 pub spec fn leads_to(before: Game, move: Move, after: Game) -> Bool {
   after.pond == before.pond
@@ -298,37 +250,6 @@ pub fn Game.play(edit self, move: Move) {
   if @is_won() { @marks.clear() }
 }
 
-// All that an undo does to a game.
-pub spec fn steps_back(before: Game, after: Game) -> Bool {
-  before.past.last() is some(turn)
-    and after.pond == before.pond
-    and after.thrown == turn.thrown
-    and after.marks == turn.marks
-    and after.named == before.named
-    and after.past == before.past[..before.past.size - 1]
-}
-
-// What the move named stays named: the player has seen it, so no hint may be spent on it.
-pub fn Game.undo(edit self) -> Kind {
-  claim succeeds == not (old @past).is_empty()
-  claim if succeeds {
-    steps_back(old self, self) and (old @past).last() is some(turn) and result == turn.kind
-  }
-
-  claim if fails { self == old self }
-
-  Turn { kind, marks, repair, .. } = @past.pop() else fail Refusal.nothing_to_undo
-  @marks = marks
-  match repair {
-    :nothing => {}
-    :remove_last => _ = @thrown.pop()
-    :replace(at, throw) => @thrown[at] = throw
-    :insert(at, throw) => @thrown.insert(at, throw)
-  }
-
-  kind
-}
-
 // What happens to bounces as they go into a throw.
 fn Game.name_and_unmark(edit self, bounces: [Bounce]) {
   @marks.retain(mark => not bounces.any(bounce => bounce.cell == mark.cell))
@@ -357,44 +278,4 @@ fn Game.mark(edit self, bounces: [Bounce]) {
 fn Game.check_erasure(self, cell: Cell, radius: Radius?) {
   mark = @mark_at(cell) else fail Refusal.no_such_mark(cell)
   if radius is some(typed) and typed != mark.radius { fail Refusal.other_radius(mark, typed) }
-}
-
-fn Game.left_by_throws(self) -> Surface {
-  @pond.picture.minus(Surface.of(throws.all_bounces(@thrown)))
-}
-
-pub spec fn is_leftover(surface: Surface, game: Game) -> Bool {
-  every cell: Cell {
-    surface.at(cell)
-      == height(throws.all_bounces(game.pond.hidden), cell)
-        - height(throws.all_bounces(game.thrown), cell)
-        - height(game.marks, cell)
-  }
-}
-
-// The ripples that neither the throws nor the marks explain.
-pub fn Game.leftover(self) -> Surface {
-  claim is_leftover(result, self)
-
-  @left_by_throws().minus(Surface.of(@marks))
-}
-
-pub fn Game.is_won(self) -> Bool {
-  claim result == every cell: Cell {
-    height(throws.all_bounces(@thrown), cell) == @pond.picture.at(cell)
-  }
-
-  @left_by_throws().is_flat()
-}
-
-pub proof fn every_pond_can_be_won(game: Game) {
-  require game.thrown == game.pond.hidden
-
-  claim game.is_won()
-}
-
-pub proof fn no_pond_is_won_without_a_throw(game: Game) {
-  require game.thrown.is_empty()
-
-  claim not game.is_won()
 }
