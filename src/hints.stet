@@ -1,6 +1,5 @@
 // Chooses what to tell a player who asks for help.
-import ./games { Game, is_on, names }
-import ./histories { Step, is_history }
+import ./games { Game, is_on }
 import ./throws
 import ./water { Bounce, Cell }
 
@@ -52,6 +51,7 @@ spec fn is_most_useful(hint: Hint, game: Game) -> Bool {
   }
 }
 
+// `count_of` is a spec function, so code can't call it. This counts the same way, and does run.
 fn copies(rings: [Bounce], ring: Bounce) -> Size {
   claim result == rings.count_of(ring)
 
@@ -106,39 +106,6 @@ pub fn choose(game: Game) -> Hint {
 
   proof hidden_rings_leave_it_flat(game)
   :all_found
-}
-
-// This goes by the moves that were made, undone or not, and not by what the game remembers of them.
-pub proof fn only_naming_a_bounce_finds_it(states: [Game], steps: [Step], bounce: Bounce) {
-  require is_history(states, steps)
-
-  spec game = states[steps.size]
-  spec hidden = throws.all_bounces(game.pond.hidden)
-  spec was_named = any step in steps { step is :move(move) and names(move, bounce) }
-
-  // No hint is spent on a bounce that was ever named, whatever became of that ring.
-  claim if was_named { choose(game) != :bounce(bounce) }
-
-  // No wrong ring that's gone from the pond keeps a bounce from having its turn.
-  claim if hidden.has(bounce)
-      and not was_named
-      and not is_on(throws.all_bounces(game.thrown) + game.marks, bounce.cell) {
-    choose(game) is :bounce(given) and given.radius >= bounce.radius
-  }
-
-  // Nobody is sent to look again for a bounce that they never had.
-  claim if hidden.has(bounce) and choose(game) is :taken_back(_) | :all_found { was_named }
-
-  remembers_what_was_named(states, steps, steps.size, bounce)
-}
-
-proof fn remembers_what_was_named(states: [Game], steps: [Step], done: Int, ring: Bounce) {
-  require is_history(states, steps), 0 <= done <= steps.size
-
-  claim states[done].named.has(ring)
-    == any i in 0..done { steps[i] is :move(move) and names(move, ring) }
-
-  if done > 0 { remembers_what_was_named(states, steps, done - 1, ring) }
 }
 
 proof fn distinct_rings_occur_once(rings: [Bounce], ring: Bounce) {

@@ -1,8 +1,11 @@
-// What's true of a whole game, however its moves and undos are mixed. None of this runs.
-import ./games { Game, Move, kind_of, leads_to, records, steps_back }
-import ./water { Cell }
+// What's true of a whole game, however its moves and undos are mixed. None of this runs, and
+// nothing imports it, so it's proved with the whole project and not with main.stet alone.
+import ./games { Game, Move, is_on, kind_of, leads_to, names, records, steps_back }
+import ./hints
+import ./throws
+import ./water { Bounce, Cell }
 
-// Any other line leaves the game as it was.
+// Only a move or an undo changes a game, so a history leaves out the player's other lines.
 pub type Step = move(Move) | undo
 
 // Whether these are a game's states from its start, with the steps that led from each to the next.
@@ -81,4 +84,37 @@ proof fn remembers_what_stands(states: [Game], steps: [Step], done: Int) {
   }
 
   if done > 0 { remembers_what_stands(states, steps, done - 1) }
+}
+
+// This goes by the moves that were made, undone or not, and not by what the game remembers of them.
+pub proof fn only_naming_a_bounce_finds_it(states: [Game], steps: [Step], bounce: Bounce) {
+  require is_history(states, steps)
+
+  spec game = states[steps.size]
+  spec hidden = throws.all_bounces(game.pond.hidden)
+  spec was_named = any step in steps { step is :move(move) and names(move, bounce) }
+
+  // No hint is spent on a bounce that was ever named, whatever became of that ring.
+  claim if was_named { hints.choose(game) != :bounce(bounce) }
+
+  // No wrong ring that's gone from the pond keeps a bounce from having its turn.
+  claim if hidden.has(bounce)
+      and not was_named
+      and not is_on(throws.all_bounces(game.thrown) + game.marks, bounce.cell) {
+    hints.choose(game) is :bounce(given) and given.radius >= bounce.radius
+  }
+
+  // Nobody is sent to look again for a bounce that they never had.
+  claim if hidden.has(bounce) and hints.choose(game) is :taken_back(_) | :all_found { was_named }
+
+  remembers_what_was_named(states, steps, steps.size, bounce)
+}
+
+proof fn remembers_what_was_named(states: [Game], steps: [Step], done: Int, ring: Bounce) {
+  require is_history(states, steps), 0 <= done <= steps.size
+
+  claim states[done].named.has(ring)
+    == any i in 0..done { steps[i] is :move(move) and names(move, ring) }
+
+  if done > 0 { remembers_what_was_named(states, steps, done - 1, ring) }
 }
