@@ -87,10 +87,12 @@ fn look(game: Game) -> Reply {
   }
 }
 
+// The news goes between the figure and the status.
+fn Reply.with_news(take self, news: Str) -> Reply { Reply { ..self, text: "{news}\n{@text}" } }
+
 fn undo(edit game: Game) -> Reply {
   kind = game.undo()
-  reply = look(game)
-  Reply { ..reply, text: "{messages.undone(kind)}\n{reply.text}" }
+  look(game).with_news(messages.undone(kind))
 }
 
 // A bounce that's revealed is marked too, so it counts as found and is never revealed again.
@@ -99,8 +101,7 @@ fn give_hint(edit game: Game) -> Reply {
 
   hint = hints.choose(game)
   :bounce(bounce) = hint else return Reply { text: messages.hint(hint) }
-  reply = play(edit game, :hint(bounce))
-  Reply { ..reply, text: "{messages.hint(hint)}\n{reply.text}" }
+  play(edit game, :hint(bounce)).with_news(messages.hint(hint))
 }
 
 fn follow(game: Game, bounces: [Bounce]) -> Reply {
