@@ -103,6 +103,9 @@ pub fn Game.play(edit self, move: Move) {
       at = @throw_index(number)
       longer = Throw.of(throws.widest_first(@thrown[at].bounces + bounces))
       @name_and_unmark(bounces)
+
+      // The throw's own bounces were named before. Saying so saves the prover a long search.
+      prove every bounce in longer.bounces { @named.has(bounce) }
       :replace(at, replace(edit @thrown[at], longer))
     }
     :mark(bounces) => {
