@@ -21,6 +21,13 @@ test "each throw leaves less to explain, and the last one wins" {
   expect respond(edit game, "throw p10:3 j10:2 h10:1").outcome == :won
 }
 
+test "README.md's example wins as it says" {
+  lines = "mark p10:3;mark j10:2 h10:1;throw p10 j10 h10;hint;throw u7 u13:2 u16:1"
+  printed = answers(:easy, 3, lines)
+  expect printed.contains("\nHint: a stone bounced at u7:3.")
+  expect printed.ends_with("\nThe pond is flat. You've read the ripples!")
+}
+
 test "a wrong throw adds ripples, and erasing it can win" {
   var game = sample_game()
   play_lines(edit game, "throw a1:3 d1:2 e1:1")
